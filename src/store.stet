@@ -1,0 +1,69 @@
+// The order store: the one node where events take effect. It applies one event in each turn, and
+// its turns are what the lanes compete for.
+import ./events { Event }
+import ./messages { Consumer, Message }
+import ./orders { Orders }
+import ./share { Share, SharePercent }
+
+data Request { consumer: Consumer, event: Event }
+
+pub type Store {
+  pub readonly orders: Orders = Orders.new(),
+  pub readonly share: Share,
+
+  // A crash loses the queues.
+  live_queue: List<Request> = [],
+  catch_up_queue: List<Request> = [],
+}
+  claim every request in @live_queue { request.consumer is :live }
+  claim every request in @catch_up_queue { request.consumer is :worker(_) }
+
+pub fn Store.new(percent: SharePercent) -> Store { Store { share: Share.new(percent) } }
+
+pub fn Store.live_waits(self) -> Bool { not @live_queue.is_empty() }
+
+pub fn Store.catch_up_waits(self) -> Bool { not @catch_up_queue.is_empty() }
+
+// Tells the consumer where the event stands. That only reads, so it takes no turn.
+pub fn Store.verdict(self, consumer: Consumer, event: Event) -> Message {
+  :verdict(consumer, event, @orders.status(event))
+}
+
+// Queues an event that's next in its order. Any other is answered at once.
+pub fn Store.submit(edit self, consumer: Consumer, event: Event) -> Message? {
+  if @orders.status(event) is not :ready { return @verdict(consumer, event) }
+
+  edit queue = if consumer is :live { @live_queue } else { @catch_up_queue }
+  _ = queue.push_unique(Request { consumer, event })
+  none
+}
+
+// Applies one waiting event, and returns the answer for its consumer.
+pub fn Store.take_turn(edit self) -> Message? {
+  // A turn is used whenever there's work, and every turn that both sides want is counted against
+  // the share, for the side that was really served.
+  claim (result is none) == not ((old self).live_waits() or (old self).catch_up_waits())
+  claim @share.contested_turns
+    == old @share.contested_turns
+      + if (old self).live_waits() and (old self).catch_up_waits() { 1 } else { 0 }
+  claim @share.catch_up_turns
+    == old @share.catch_up_turns
+      + if (old self).live_waits() and result is some(:verdict(:worker(_), _, _)) { 1 } else { 0 }
+
+  side = try @share.pick(@live_waits(), @catch_up_waits())
+  request = match side {
+    :live => @live_queue.remove(0)
+    :catch_up => @catch_up_queue.remove(0)
+  }
+
+  @orders.apply(request.event)
+  @verdict(request.consumer, request.event)
+}
+
+// The share is saved with the orders, or frequent crashes could starve catch-up work.
+pub fn Store.crash(edit self) {
+  claim identical(@orders, old @orders) and @share == old @share
+
+  @live_queue.clear()
+  @catch_up_queue.clear()
+}

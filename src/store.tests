@@ -1,0 +1,43 @@
+fn first_of(order: Size) -> Event { Event { order, number: 1 } }
+
+test "an event takes effect in a turn, and a repeat is answered without one" {
+  var store = Store.new(50)
+  expect store.submit(:live, first_of(1)) is none
+  expect store.submit(:live, first_of(1)) is none
+  expect store.orders.effects.is_empty()
+
+  expect store.take_turn() == Message.verdict(:live, first_of(1), :done)
+  expect store.take_turn() is none
+  expect store.submit(:live, first_of(1)) == Message.verdict(:live, first_of(1), :done)
+  expect store.orders.effects == [first_of(1)]
+}
+
+test "an early event is refused" {
+  second = Event { order: 1, number: 2 }
+  var store = Store.new(50)
+  expect store.submit(:worker(0), second) == Message.verdict(:worker(0), second, :early)
+  expect store.take_turn() is none
+}
+
+test "an event that two lanes submit at once takes effect once" {
+  var store = Store.new(50)
+  _ = store.submit(:live, first_of(1))
+  _ = store.submit(:worker(0), first_of(1))
+
+  expect store.take_turn() == Message.verdict(:live, first_of(1), :done)
+  expect store.take_turn() == Message.verdict(:worker(0), first_of(1), :done)
+  expect store.orders.effects == [first_of(1)]
+}
+
+test "catch-up work keeps its share though the store crashes after every turn" {
+  var store = Store.new(10)
+  for turn in 0..100 {
+    _ = store.submit(:live, first_of(turn))
+    _ = store.submit(:worker(0), first_of(1000 + turn))
+    _ = store.take_turn()
+    store.crash()
+  }
+
+  expect store.take_turn() is none
+  expect store.orders.effects.count(event => event.order >= 1000) == 10
+}
