@@ -1,0 +1,52 @@
+// The event log, and the batches that consumers read it in. The log only grows, and it survives
+// crashes. It may hold an event twice, but it first holds each order's events in sequence.
+import ./events { Event, OrderId }
+
+pub type Position = Size
+
+pub data Entry { position: Position, event: Event }
+
+// Catch-up lanes are numbered from 0, and each has one worker.
+pub type LaneNumber = Size
+pub type LaneCount = Int where 1 <= it <= 100
+
+// The positions from `start` up to `cut`, which the live lane skips and leaves to catch-up lanes.
+pub data Backlog { start: Position, cut: Position, lane_count: LaneCount }
+
+// All of an order's events go to one lane, which keeps them in sequence.
+pub fn Backlog.lane_of(self, order: OrderId) -> LaneNumber {
+  claim result < @lane_count
+
+  order % @lane_count
+}
+
+// One catch-up lane's part of the backlog.
+pub data Assignment { backlog: Backlog, lane: LaneNumber }
+
+// Asks for up to `limit` entries. With an assignment, that's only its lane's, up to the cut.
+pub data Fetch { from: Position, limit: Size, assignment: Assignment? = none }
+
+// Everything that was asked for between `from` and `next`.
+pub data Batch { from: Position, next: Position, entries: List<Entry> }
+
+fn is_wanted(assignment: Assignment?, event: Event) -> Bool {
+  part = assignment else return true
+  part.backlog.lane_of(event.order) == part.lane
+}
+
+pub fn read_batch(events: [Event], fetch: Fetch) -> Batch {
+  end = if fetch.assignment is some(part) {
+    min(part.backlog.cut, events.size)
+  } else {
+    events.size
+  }
+
+  var next = fetch.from, entries = List<Entry>()
+  while next < end and entries.size < fetch.limit {
+    event = events[next]
+    if is_wanted(fetch.assignment, event) { entries.push(Entry { position: next, event }) }
+    next += 1
+  }
+
+  Batch { from: fetch.from, next, entries }
+}
