@@ -1,0 +1,27 @@
+// The messages that are on their way. Whoever drives the cluster chooses when each one arrives, or
+// that it's lost or repeated.
+import ./messages { Message }
+
+pub type MessageId = Size
+
+pub type Network {
+  pub readonly in_flight: Map<MessageId, Message> = Map(),
+  pub readonly sent_count: Size = 0,  // Ids count up from 0.
+}
+
+pub fn Network.new() -> Network { Network {} }
+
+pub fn Network.send(edit self, take message: Message) {
+  @in_flight[@sent_count] = message
+  @sent_count += 1
+}
+
+pub fn Network.send_all(edit self, take messages: List<Message>) {
+  for message in take messages { @send(message) }
+}
+
+pub fn Network.remove(edit self, id: MessageId) -> Message {
+  require @in_flight.has(id)
+
+  @in_flight.swap_remove(id) else panic("the message is in flight")
+}
