@@ -38,6 +38,9 @@ pub fn Cluster.deliver(edit self, id: MessageId, now: Duration) {
       if @store.submit(consumer, event) is some(verdict) { @network.send(verdict) }
     }
     :verdict(_, event, status) => @live.on_verdict(event, status)
+    :join(lane) => if @live.on_join(lane) is some(answer) { @network.send(answer) }
+    :report(lane, report) => @network.send(@live.on_report(lane, report))
+    :assign(_) | :parked(_, _) | :close(_) => panic("there are no workers yet")
   }
 
   if message.recipient() is :consumer(consumer) { @wake(consumer, now) }

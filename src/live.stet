@@ -1,12 +1,35 @@
-// The live lane's consumer. It asks the store where each event stands before it handles it.
+// The live lane's consumer. It asks the store where each event stands before it handles it, and
+// parks one whose order has unfinished history. It also makes the cut and closes catch-up lanes.
 import ./events { Event, Status }
-import ./log { Batch }
-import ./messages { Message }
+import ./lane { Lane }
+import ./log { Assignment, Backlog, Batch, LaneCount, LaneNumber, Position, read_batch }
+import ./messages { Message, Report }
 import ./window { Window }
 
-pub type Live { pub readonly window: Window = Window.new(0) }
+// It saves the backlog, the lanes and the window's checkpoint together, before it sends anything.
+pub type Live {
+  pub readonly window: Window = Window.new(0),
+  pub readonly backlog: Backlog? = none,
+  pub readonly lanes: List<Lane> = [],
+}
+  claim @lanes.size == (@backlog?.lane_count else 0)
 
 pub fn Live.new() -> Live { Live {} }
+
+// Leaves all that's unsettled before `cut` to new catch-up lanes, and resumes at `cut`. Returns
+// false if there's nothing to leave, or the log has been cut already.
+pub fn Live.split(edit self, cut: Position, lane_count: LaneCount) -> Bool {
+  start = @window.checkpoint()
+  if @backlog is not none or cut <= start { return false }
+
+  self = Live {
+    window: Window.new(cut),
+    backlog: Backlog { start, cut, lane_count },
+    lanes: List.filled(lane_count, Lane.new()),
+  }
+
+  true
+}
 
 // Returns the requests to send now, new or repeated.
 pub fn Live.wake(edit self, now: Duration) -> List<Message> {
@@ -27,8 +50,30 @@ pub fn Live.on_verdict(edit self, event: Event, status: Status) {
   match status {
     :done => _ = @window.settle(event)
     :ready => @window.clear(event)
-    :early => {}
+    :early => @park(event)
   }
+}
+
+fn Live.park(edit self, event: Event) {
+  backlog = @backlog else return
+  lane = backlog.lane_of(event.order)
+
+  // A closed lane has finished its orders' history, so the verdict is out of date. The event stays
+  // in the window, which asks again.
+  if @lanes[lane].is_closed { return }
+  if @window.settle(event) { @lanes[lane].park(event) }
+}
+
+// Tells a new worker which part of the backlog is its own.
+pub fn Live.on_join(self, lane: LaneNumber) -> Message? {
+  :assign(Assignment { backlog: try @backlog, lane })
+}
+
+// Closes the lane if its worker has finished everything, and otherwise sends what it asked for.
+pub fn Live.on_report(edit self, lane: LaneNumber, report: Report) -> Message {
+  @lanes[lane].on_report(report.finished_count)
+  if @lanes[lane].is_closed { return :close(lane) }
+  :parked(lane, read_batch(@lanes[lane].parked, report.fetch))
 }
 
 pub fn Live.crash(edit self) { @window.crash() }

@@ -1,10 +1,13 @@
 // What the nodes say to each other. Any message may be lost, late, overtaken or repeated, so
 // whoever asks keeps asking until it's answered, and every request is safe to repeat.
 import ./events { Event, Status }
-import ./log { Batch, Fetch, LaneNumber }
+import ./log { Assignment, Batch, Fetch, LaneNumber }
 
 pub type Consumer = live | worker(LaneNumber)
 pub type Node = log | store | consumer(Consumer)
+
+// A worker has finished its backlog and this many parked events, and wants more of them.
+pub data Report { finished_count: Size, fetch: Fetch }
 
 pub type Message =
   | fetch(Consumer, Fetch)            // A consumer asks the log for entries.
@@ -12,11 +15,19 @@ pub type Message =
   | check(Event)                      // The live lane asks the store where an event stands.
   | apply(Consumer, Event)            // A consumer asks the store to make an event take effect.
   | verdict(Consumer, Event, Status)  // The store answers either of those.
+  | join(LaneNumber)                  // A new worker asks the live lane for work.
+  | assign(Assignment)                // The live lane answers.
+  | report(LaneNumber, Report)        // A worker asks the live lane for parked events.
+  | parked(LaneNumber, Batch)         // The live lane answers with some,
+  | close(LaneNumber)                 // or says that the lane has closed.
 
 pub fn Message.recipient(self) -> Node {
   match self {
     :fetch(_, _) => :log
     :check(_) | :apply(_, _) => :store
     :batch(consumer, _) | :verdict(consumer, _, _) => :consumer(consumer)
+    :join(_) | :report(_, _) => :consumer(:live)
+    :assign(assignment) => :consumer(:worker(assignment.lane))
+    :parked(lane, _) | :close(lane) => :consumer(:worker(lane))
   }
 }
