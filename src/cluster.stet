@@ -2,16 +2,18 @@
 // and they can be called in any order. Nodes learn about each other only from messages.
 import ./events { Event }
 import ./live { Live }
-import ./log { read_batch }
+import ./log { LaneCount, Position, read_batch }
 import ./messages { Consumer, Node }
 import ./network { MessageId, Network }
 import ./share { SharePercent }
 import ./store { Store }
+import ./worker { Worker }
 
 pub type Cluster {
   pub readonly log: List<Event> = [],
   pub readonly store: Store,
   pub readonly live: Live = Live.new(),
+  pub readonly workers: List<Worker> = [],
   pub readonly network: Network = Network.new(),
 }
 
@@ -19,9 +21,21 @@ pub fn Cluster.new(share: SharePercent) -> Cluster { Cluster { store: Store.new(
 
 pub fn Cluster.append(edit self, event: Event) { @log.push(event) }
 
+// Tells the live lane to cut the log. If that leaves a backlog, it starts a worker for each lane.
+pub fn Cluster.split(edit self, cut: Position, lane_count: LaneCount) {
+  require cut <= @log.size
+
+  if @live.split(cut, lane_count) {
+    @workers = List.filled_by(lane_count, lane => Worker.new(lane))
+  }
+}
+
 // Lets a consumer send whatever is due.
 pub fn Cluster.wake(edit self, consumer: Consumer, now: Duration) {
-  if consumer is :live { @network.send_all(@live.wake(now)) }
+  match consumer {
+    :live => @network.send_all(@live.wake(now))
+    :worker(lane) => @network.send_all(@workers[lane].wake(now))
+  }
 }
 
 pub fn Cluster.take_turn(edit self) {
@@ -32,15 +46,21 @@ pub fn Cluster.deliver(edit self, id: MessageId, now: Duration) {
   message = @network.remove(id)
   match message {
     :fetch(consumer, fetch) => @network.send(:batch(consumer, read_batch(@log, fetch)))
-    :batch(_, batch) => @live.on_batch(batch, now)
     :check(event) => @network.send(@store.verdict(:live, event))
     :apply(consumer, event) => {
       if @store.submit(consumer, event) is some(verdict) { @network.send(verdict) }
     }
-    :verdict(_, event, status) => @live.on_verdict(event, status)
+
+    :batch(:live, batch) => @live.on_batch(batch, now)
+    :verdict(:live, event, status) => @live.on_verdict(event, status)
     :join(lane) => if @live.on_join(lane) is some(answer) { @network.send(answer) }
     :report(lane, report) => @network.send(@live.on_report(lane, report))
-    :assign(_) | :parked(_, _) | :close(_) => panic("there are no workers yet")
+
+    :assign(assignment) => @workers[assignment.lane].on_assign(assignment)
+    :batch(:worker(lane), batch) => @workers[lane].on_batch(batch, now)
+    :verdict(:worker(lane), event, status) => @workers[lane].on_verdict(event, status)
+    :parked(lane, batch) => @workers[lane].on_parked(batch, now)
+    :close(lane) => @workers[lane].on_close()
   }
 
   if message.recipient() is :consumer(consumer) { @wake(consumer, now) }
@@ -56,6 +76,12 @@ pub fn Cluster.crash(edit self, node: Node) {
   match node {
     :log => {}
     :store => @store.crash()
-    :consumer(_) => @live.crash()
+    :consumer(:live) => @live.crash()
+    :consumer(:worker(lane)) => @workers[lane].crash()
   }
+}
+
+// Whether the live lane has settled the whole log, and is the only lane left.
+pub fn Cluster.is_caught_up(self) -> Bool {
+  @live.window.checkpoint() == @log.size and @workers.all(worker => worker.stage is :retired)
 }

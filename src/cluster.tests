@@ -16,6 +16,7 @@ fn Rig.run(edit self, rounds: Size, is_held: fn(Message) -> Bool) {
   for _ in 0..rounds {
     @now += 1s
     @cluster.wake(:live, @now)
+    for lane in 0..@cluster.workers.size { @cluster.wake(:worker(lane), @now) }
     for id in @cluster.network.in_flight.keys().sorted() {
       if not is_held(@cluster.network.in_flight[id]) { @cluster.deliver(id, @now) }
     }
@@ -42,4 +43,29 @@ test "a crash between an effect and its answer doesn't repeat the effect" {
   rig.cluster.crash(:consumer(:live))
   rig.run(30, _ => false)
   expect rig.effects() == [event(0, 1), event(0, 2)]
+}
+
+test "a new order goes past a stuck worker, and an old order's event waits for it" {
+  var rig = rig_with([event(0, 1), event(0, 2), event(1, 1), event(1, 2)])
+  rig.cluster.split(1, 1)
+  rig.run(30, message => message.recipient() == :consumer(:worker(0)))
+  expect rig.effects() == [event(1, 1), event(1, 2)]
+  expect rig.cluster.live.lanes[0].parked == [event(0, 2)]
+  expect not rig.cluster.is_caught_up()
+
+  rig.run(100, _ => false)
+  expect rig.effects()[2..] == [event(0, 1), event(0, 2)]
+  expect rig.cluster.live.lanes[0].is_closed and rig.cluster.is_caught_up()
+}
+
+test "after the lanes rejoin, the live lane carries an old order's events itself" {
+  var rig = rig_with([event(0, 1), event(1, 1)])
+  rig.cluster.split(2, 3)
+  rig.run(30, _ => false)
+  expect rig.cluster.is_caught_up()
+
+  rig.cluster.append(event(0, 2))
+  rig.run(30, _ => false)
+  expect rig.effects().last() == event(0, 2)
+  expect rig.cluster.live.lanes.all(lane => lane.is_closed and lane.parked.is_empty())
 }

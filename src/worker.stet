@@ -1,0 +1,79 @@
+// A catch-up lane's consumer. It works through its orders' backlog, and then through the events
+// that were parked for it. Each event's history comes before it there, so it never has to check.
+import ./events { Event, Status }
+import ./log { Assignment, Batch, Fetch, LaneNumber }
+import ./messages { Message, Report }
+import ./window { Window, retry_interval }
+
+pub type Stage =
+  | joining
+  | backlog(Assignment)  // The window's positions are the log's.
+  | parked               // The window's positions are those of the lane's parked events.
+  | retired
+
+// It saves the stage and the window's checkpoint together, before it sends anything.
+pub type Worker {
+  pub readonly lane: LaneNumber,
+  pub readonly stage: Stage = :joining,
+  pub readonly window: Window = Window.new(0),
+  join_at: Duration = 0s,
+}
+
+pub fn Worker.new(lane: LaneNumber) -> Worker { Worker { lane } }
+
+// Returns the requests to send now, new or repeated.
+pub fn Worker.wake(edit self, now: Duration) -> List<Message> {
+  if @stage is :backlog(assignment) and @window.checkpoint() >= assignment.backlog.cut {
+    self = Worker { lane: @lane, stage: :parked }
+  }
+
+  var requests = List<Message>()
+  for slot in @window.due_slots(now) { requests.push(:apply(:worker(@lane), slot.entry.event)) }
+  if @due_request_for_work(now) is some(request) { requests.push(request) }
+  requests
+}
+
+fn Worker.due_request_for_work(edit self, now: Duration) -> Message? {
+  match @stage {
+    :joining => {
+      if now < @join_at { return none }
+      @join_at = now + retry_interval
+      :join(@lane)
+    }
+    :backlog(assignment) => {
+      fetch = try @window.due_fetch(now)
+      :fetch(:worker(@lane), Fetch { ..fetch, assignment })
+    }
+    :parked => {
+      fetch = try @window.due_fetch(now)
+      :report(@lane, Report { finished_count: @window.checkpoint(), fetch })
+    }
+    :retired => none
+  }
+}
+
+pub fn Worker.on_assign(edit self, assignment: Assignment) {
+  if @stage is not :joining { return }
+  @stage = :backlog(assignment)
+  @window = Window.new(assignment.backlog.start)
+}
+
+// A late batch from the log mustn't be taken for parked events, whose positions may be the same.
+pub fn Worker.on_batch(edit self, batch: Batch, now: Duration) {
+  if @stage is :backlog(_) { @window.accept(batch, now) }
+}
+
+pub fn Worker.on_parked(edit self, batch: Batch, now: Duration) {
+  if @stage is :parked { @window.accept(batch, now) }
+}
+
+pub fn Worker.on_verdict(edit self, event: Event, status: Status) {
+  if status is :done { _ = @window.settle(event) }
+}
+
+pub fn Worker.on_close(edit self) { self = Worker { lane: @lane, stage: :retired } }
+
+pub fn Worker.crash(edit self) {
+  @window.crash()
+  @join_at = 0s
+}
