@@ -1,0 +1,44 @@
+// The rules in NOTES.md, checked slowly against what the cluster has logged, sent and applied. None
+// of this calls the nodes' own decisions.
+import ./cluster { Cluster }
+import ./events { Event }
+
+fn has_predecessor_done(effects: [Event], event: Event) -> Bool {
+  event.number == 1 or effects.has(Event { ..event, number: event.number - 1 })
+}
+
+// These hold after every step.
+pub fn check_safety(cluster: Cluster) {
+  effects = cluster.store.orders.effects
+  for at, event in effects {
+    expect cluster.log.has(event)
+    expect has_predecessor_done(effects[..at], event) and not effects[..at].has(event)
+  }
+
+  // No lane leans on the store to refuse an early event.
+  for _, message in cluster.network.in_flight {
+    if message is :apply(_, event) { expect has_predecessor_done(effects, event) }
+  }
+
+  backlog = cluster.live.backlog else return
+  before_cut = cluster.log[..backlog.cut]
+  for number, lane in cluster.live.lanes {
+    for event in lane.parked {
+      expect before_cut.any(earlier => earlier.order == event.order)
+    }
+
+    if cluster.workers[number].stage is :retired { expect lane.is_closed }
+    if not lane.is_closed { continue }
+    for event in lane.parked { expect effects.has(event) }
+    for event in before_cut {
+      if event.order % cluster.live.lanes.size == number { expect effects.has(event) }
+    }
+  }
+}
+
+// These hold at the end of a run.
+pub fn check_finished(cluster: Cluster) {
+  check_safety(cluster)
+  expect Set.of(cluster.store.orders.effects) == Set.of(cluster.log)
+  expect cluster.live.lanes.all(lane => lane.is_closed)
+}
