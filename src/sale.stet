@@ -1,0 +1,76 @@
+// Makes up a holiday sale: a rush of orders, and then a calmer stretch. Times are counted from the
+// start of the sale.
+import random { Rng }
+import ./events { Event, OrderId }
+import ./log { Position }
+
+pub type Span = Duration where 0s <= it <= 8760h, "must be from 0s to 8760h, which is a year"
+
+// At 100%, nothing would ever get through, or stop being repeated.
+pub type FaultPercent = Int where 0 <= it <= 99
+
+pub type OrderCount = Int where 0 <= it <= 10_000_000
+pub type EventsPerOrder = Int where 1 <= it <= 100
+
+// How long a shop may take to send an event again.
+const longest_resend = 10s
+
+pub data Sale {
+  rush: Span,
+  rush_orders: OrderCount,
+  calm: Span,
+  calm_orders: OrderCount,
+  events_per_order: EventsPerOrder,
+  longest_gap: Span,             // Between an order's events.
+  repeat_percent: FaultPercent,  // How many events are logged twice.
+}
+
+pub data Arrival { at: Duration, event: Event }
+
+pub fn random_duration(edit rng: Rng, shortest: Span, longest: Span) -> Duration {
+  require shortest <= longest
+
+  rng.between(shortest.micros(), longest.micros()) * 1us
+}
+
+// Returns what the log will hold, and when each event reaches it.
+pub fn Sale.arrivals(self, edit rng: Rng) -> List<Arrival> {
+  var arrivals = List<Arrival>()
+  for order in 0..@rush_orders + @calm_orders {
+    placed_at = if order < @rush_orders {
+      random_duration(edit rng, 0s, @rush)
+    } else {
+      @rush + random_duration(edit rng, 0s, @calm)
+    }
+
+    @add_order(edit arrivals, order, placed_at, edit rng)
+  }
+
+  // The sort is stable, so an order's events stay in sequence even if their times are equal.
+  arrivals.sort_by_int(arrival => arrival.at.micros())
+  arrivals
+}
+
+fn Sale.add_order(
+  self,
+  edit arrivals: List<Arrival>,
+  order: OrderId,
+  placed_at: Duration,
+  edit rng: Rng,
+) {
+  var at = placed_at
+  for number in 1..=@events_per_order {
+    event = Event { order, number }
+    arrivals.push(Arrival { at, event })
+    if rng.below(100) < @repeat_percent {
+      arrivals.push(Arrival { at: at + random_duration(edit rng, 0s, longest_resend), event })
+    }
+
+    at += random_duration(edit rng, 0s, @longest_gap)
+  }
+}
+
+// Returns the size of the log at this time.
+pub fn logged_by(arrivals: [Arrival], time: Duration) -> Position {
+  arrivals.partition_point(arrival => arrival.at <= time)
+}
