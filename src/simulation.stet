@@ -1,0 +1,202 @@
+// Drives a cluster through a sale on a simulated clock, over a network that delays, loses and
+// repeats messages, while nodes crash. The same seed gives the same run.
+import random { Rng }
+import ./cluster { Cluster }
+import ./events { Event }
+import ./log { LaneCount, Position }
+import ./messages { Consumer, Node }
+import ./network { MessageId }
+import ./sale { Arrival, FaultPercent, random_duration }
+import ./share { SharePercent }
+
+const shortest_delay = 20ms
+const longest_delay = 80ms
+const longest_holdup = 10s
+const shortest_downtime = 1s
+const longest_downtime = 30s
+
+// How often consumers look at their timers.
+const tick_interval = 100ms
+
+// Events a second. The clock counts microseconds.
+pub type Capacity = Int where 1 <= it <= 1_000_000
+
+pub type CrashCount = Int where 0 <= it <= 1_000_000
+
+pub data Faults {
+  loss_percent: FaultPercent = 0,
+  repeat_percent: FaultPercent = 0,
+  late_percent: FaultPercent = 0,
+  crashes: CrashCount = 0,
+}
+
+// The log has to reach `cut` by `at`.
+pub data Plan { at: Duration, cut: Position, lane_count: LaneCount }
+
+pub data Setup { capacity: Capacity, share: SharePercent, faults: Faults, plan: Plan? }
+
+pub data FaultCounts { lost: Size = 0, repeated: Size = 0, late: Size = 0, crashes: Size = 0 }
+
+type Action = tick | turn | deliver(MessageId)
+
+data Appointment { at: Duration, action: Action }
+
+fn is_sooner(a: Appointment, b: Appointment) -> Bool { a.at < b.at }
+
+pub type Simulation {
+  pub readonly cluster: Cluster,
+  pub readonly now: Duration = 0s,
+  pub readonly fault_counts: FaultCounts = FaultCounts {},
+  arrivals: [Arrival],
+  setup: Setup,
+  rng: Rng,
+  agenda: Heap<Appointment> = Heap(),
+  pending_plan: Plan?,
+  routed_count: Size = 0,  // Messages with lower ids have been lost or put on the agenda.
+  next_turn_at: Duration = 0s,
+  is_turn_booked: Bool = false,
+
+  // A node crashes when this many events have taken effect, so crashes fall where the work is.
+  // The next is last.
+  crash_points: List<Size>,
+  down_until: Map<Node, Duration> = Map(),
+}
+
+pub fn Simulation.new(arrivals: [Arrival], setup: Setup, take rng: Rng) -> Simulation {
+  event_count = Set.of(arrivals.map(arrival => arrival.event)).size
+  var crash_points = List<Size>()
+  if event_count > 0 {
+    for _ in 0..setup.faults.crashes { crash_points.push(rng.between(1, event_count)) }
+  }
+
+  var simulation = Simulation {
+    cluster: Cluster.new(setup.share),
+    arrivals,
+    setup,
+    rng,
+    pending_plan: setup.plan,
+    crash_points: crash_points.sorted().reversed(),
+  }
+
+  simulation.book(0s, :tick)
+  simulation
+}
+
+pub fn Simulation.is_over(self) -> Bool {
+  @cluster.log.size == @arrivals.size and @cluster.is_caught_up()
+}
+
+// Moves the clock to the next thing that happens, and makes it happen. Returns the event that took
+// effect, if one did.
+pub fn Simulation.step(edit self) -> ignorable Event? {
+  appointment = @agenda.pop(is_sooner) else panic("there's always another tick")
+  @now = appointment.at
+  while @arrivals.get(@cluster.log.size) is some(arrival) and arrival.at <= @now {
+    @cluster.append(arrival.event)
+  }
+
+  effect_count = @cluster.store.orders.effects.size
+  match appointment.action {
+    :tick => @tick()
+    :turn => @take_turn()
+    :deliver(id) => @deliver(id)
+  }
+
+  @route_new_messages()
+  @book_turn()
+  @cluster.store.orders.effects.get(effect_count)
+}
+
+fn Simulation.book(edit self, at: Duration, action: Action) {
+  @agenda.push(Appointment { at, action }, is_sooner)
+}
+
+fn Simulation.is_up(self, node: Node) -> Bool { @now >= (@down_until.get(node) else 0s) }
+
+fn Simulation.running_consumers(self) -> List<Consumer> {
+  var consumers: List<Consumer> = [:live]
+  for worker in @cluster.workers {
+    if worker.stage is not :retired { consumers.push(:worker(worker.lane)) }
+  }
+
+  consumers
+}
+
+fn Simulation.tick(edit self) {
+  if @pending_plan is some(plan) and @now >= plan.at and @is_up(:consumer(:live)) {
+    @cluster.split(plan.cut, plan.lane_count)
+    @pending_plan = none
+  }
+
+  for consumer in @running_consumers() {
+    if @is_up(:consumer(consumer)) { @cluster.wake(consumer, @now) }
+  }
+
+  @book(@now + tick_interval, :tick)
+}
+
+fn Simulation.deliver(edit self, id: MessageId) {
+  if @is_up(@cluster.network.in_flight[id].recipient()) {
+    @cluster.deliver(id, @now)
+  } else {
+    @cluster.lose(id)
+  }
+}
+
+fn Simulation.book_turn(edit self) {
+  if @is_turn_booked or not (@cluster.store.live_waits() or @cluster.store.catch_up_waits()) {
+    return
+  }
+
+  @is_turn_booked = true
+  @book(max(@now, @next_turn_at), :turn)
+}
+
+fn Simulation.take_turn(edit self) {
+  @cluster.take_turn()
+  @is_turn_booked = false
+  @next_turn_at = @now + 1s / @setup.capacity
+
+  while @crash_points.last() == @cluster.store.orders.effects.size {
+    @crash_points.pop()
+    @crash_any_node()
+  }
+}
+
+fn Simulation.crash_any_node(edit self) {
+  var nodes: List<Node> = [:log, :store]
+  for consumer in @running_consumers() { nodes.push(:consumer(consumer)) }
+
+  node = nodes[@rng.below(nodes.size)]
+  @cluster.crash(node)
+  @down_until[node] = @now + random_duration(edit @rng, shortest_downtime, longest_downtime)
+  @fault_counts.crashes += 1
+}
+
+fn Simulation.happens(edit self, percent: FaultPercent) -> Bool { @rng.below(100) < percent }
+
+// Decides the fate of each message that has just been sent. A repeat gets a fate of its own.
+fn Simulation.route_new_messages(edit self) {
+  while @routed_count < @cluster.network.sent_count {
+    id = @routed_count
+    @routed_count += 1
+    if @happens(@setup.faults.loss_percent) {
+      @cluster.lose(id)
+      @fault_counts.lost += 1
+      continue
+    }
+
+    if @happens(@setup.faults.repeat_percent) {
+      @cluster.repeat(id)
+      @fault_counts.repeated += 1
+    }
+
+    var delay = random_duration(edit @rng, shortest_delay, longest_delay)
+    if @happens(@setup.faults.late_percent) {
+      delay += random_duration(edit @rng, 0s, longest_holdup)
+      @fault_counts.late += 1
+    }
+
+    @book(@now + delay, :deliver(id))
+  }
+}
