@@ -1,0 +1,75 @@
+// Words and lays out what the command prints.
+import unicode
+import ./delays { Summary }
+import ./outcome { Outcome }
+import ./sale { Sale }
+
+// `single` is the same sale with one consumer and no split.
+pub fn render(sale: Sale, split: Outcome, single: Outcome) -> Text {
+  sections: List<Text> = [
+    describe_sale(sale, split),
+    delay_table(split, single),
+    describe_faults(split),
+  ]
+  sections.join("\n")
+}
+
+// Keeps the two largest units, and rounds down.
+fn short_duration(duration: Duration) -> Text {
+  seconds = duration.seconds()
+  if duration < 1m { return "{seconds}.{duration.ms() % 1000 / 100}s" }
+  if duration < 1h { return "{seconds / 60}m {(seconds % 60).zero_pad(2)}s" }
+  "{seconds / 3600}h {(seconds / 60 % 60).zero_pad(2)}m"
+}
+
+fn describe_sale(sale: Sale, split: Outcome) -> Text {
+  orders = (sale.rush_orders + sale.calm_orders).with_noun("order", "orders")
+  events = split.effect_count.with_noun("event", "events")
+  opening = "{orders}: {events} took effect, each once and in sequence.\n"
+
+  backlog = split.backlog
+    else return opening + "Nothing before the cut was waiting, so the log wasn't split.\n"
+
+  workers = backlog.lane_count.with_noun("catch-up worker", "catch-up workers")
+  contested = split.share.contested_turns.with_noun("turn", "turns")
+  opening
+    + "The live lane skipped from position {backlog.start.with_commas()} to the cut at "
+    + "{backlog.cut.with_commas()}, and left that to {workers}.\n"
+    + "Catch-up work got {split.share.catch_up_turns.with_commas()} of the {contested} "
+    + "that both sides wanted. Its share is {split.share.percent}%.\n"
+}
+
+fn delay_table(split: Outcome, single: Outcome) -> Text {
+  rows: List<List<Text>> = [
+    ["Delays", "events", "median", "99%", "worst"],
+    delay_row("New orders, split", split.delays.new_orders),
+    delay_row("New orders, one lane", single.delays.new_orders),
+    delay_row("Old orders, split", split.delays.old_orders),
+    delay_row("Old orders, one lane", single.delays.old_orders),
+  ]
+  unicode.format_table(rows, [:left, :right, :right, :right, :right])
+}
+
+fn delay_row(label: Str, delays: Summary?) -> List<Text> {
+  summary = delays else return [label, "0", "-", "-", "-"]
+  [
+    label,
+    summary.event_count.with_commas(),
+    short_duration(summary.median),
+    short_duration(summary.p99),
+    short_duration(summary.worst),
+  ]
+}
+
+fn describe_faults(split: Outcome) -> Text {
+  counts = split.fault_counts
+  "Faults: {counts.crashes.with_noun("crash", "crashes")}, "
+    + "and {counts.lost.with_commas()} lost, {counts.repeated.with_commas()} repeated "
+    + "and {counts.late.with_commas()} late messages.\n"
+}
+
+expect short_duration(0s) == "0.0s"
+expect short_duration(59_999ms) == "59.9s"
+expect short_duration(1m) == "1m 00s"
+expect short_duration(1h - 1us) == "59m 59s"
+expect short_duration(26h + 5m + 59s) == "26h 05m"
