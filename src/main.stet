@@ -7,18 +7,19 @@ import ./report
 import ./sale { EventsPerOrder, FaultPercent, OrderCount, Sale, Span, logged_by }
 import ./share { SharePercent }
 import ./simulation { Capacity, CrashCount, Faults, Plan, Setup }
+import ./timeline { Interval }
 
 // Simulates a swamped order log that is split into a live lane and catch-up lanes.
 data Options {
   seed: Int = 1,                     // the same seed gives the same run
   rush: Span = 1h,                   // how long the opening rush lasts
-  rush_orders: OrderCount = 60_000,  // orders placed in the rush
-  calm: Span = 5h,                   // how long the sale goes on after the rush
-  calm_orders: OrderCount = 60_000,  // orders placed after the rush
+  rush_orders: OrderCount = 80_000,  // orders placed in the rush
+  calm: Span = 7h,                   // how long the sale goes on after the rush
+  calm_orders: OrderCount = 80_000,  // orders placed after the rush
   events: EventsPerOrder = 4,        // events in each order
   gap: Span = 30m,                   // the longest time between an order's events
   capacity: Capacity = 50,           // events a second that the order store can apply
-  split_at: Span = 2h,               // when to cut the log
+  split_at: Span = 3h,               // when to cut the log
   cut: Position?,                    // where to cut it, if not after its newest event
   workers: LaneCount = 3,            // catch-up lanes, with a worker for each
   share: SharePercent = 50,          // percent of the store that catch-up work is guaranteed
@@ -26,6 +27,7 @@ data Options {
   repeats: FaultPercent = 2,         // percent of messages and of logged events that are repeated
   late: FaultPercent = 1,            // percent of messages that are held up for up to 10s
   crashes: CrashCount = 20,          // how many times a node crashes
+  every: Interval = 30m,             // time between the timeline's rows
 }
 
 Options is cli.Cli
@@ -60,8 +62,8 @@ fn run(options: Options) -> Text {
   plan = Plan { at: options.split_at, cut, lane_count: options.workers }
   setup = Setup { capacity: options.capacity, share: options.share, faults, plan }
 
-  split = simulate_sale(arrivals, cut, setup, rng)
-  single = simulate_sale(arrivals, cut, Setup { ..setup, plan: none }, rng)
+  split = simulate_sale(arrivals, cut, setup, options.every, rng)
+  single = simulate_sale(arrivals, cut, Setup { ..setup, plan: none }, options.every, rng)
   report.render(sale, split, single)
 }
 

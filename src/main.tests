@@ -48,6 +48,9 @@ test "a sale with no orders has no delays" with scenarios {
         0 orders: 0 events took effect, each once and in sequence.
         Nothing before the cut was waiting, so the log wasn't split.
 
+           Time  live lag  lanes  backlog #  parked +
+        0:00:00      0.0s  live           0         0
+
         Delays                events  median  99%  worst
         New orders, split          0       -    -      -
         New orders, one lane       0       -    -      -

@@ -3,15 +3,24 @@ import unicode
 import ./delays { Summary }
 import ./outcome { Outcome }
 import ./sale { Sale }
+import ./timeline { Snapshot }
+
+const bar_width = 30
 
 // `single` is the same sale with one consumer and no split.
 pub fn render(sale: Sale, split: Outcome, single: Outcome) -> Text {
   sections: List<Text> = [
     describe_sale(sale, split),
+    timeline_table(split.snapshots),
     delay_table(split, single),
     describe_faults(split),
   ]
   sections.join("\n")
+}
+
+fn clock_time(time: Duration) -> Text {
+  seconds = time.seconds()
+  "{seconds / 3600}:{(seconds / 60 % 60).zero_pad(2)}:{(seconds % 60).zero_pad(2)}"
 }
 
 // Keeps the two largest units, and rounds down.
@@ -37,6 +46,28 @@ fn describe_sale(sale: Sale, split: Outcome) -> Text {
     + "{backlog.cut.with_commas()}, and left that to {workers}.\n"
     + "Catch-up work got {split.share.catch_up_turns.with_commas()} of the {contested} "
     + "that both sides wanted. Its share is {split.share.percent}%.\n"
+}
+
+fn timeline_table(snapshots: [Snapshot]) -> Text {
+  most = snapshots.map(snapshot => snapshot.backlog_count + snapshot.parked_count).max() else 0
+  var rows: List<List<Text>> = [["Time", "live lag", "lanes", "backlog #", "parked +"]]
+  for snapshot in snapshots {
+    rows.push([
+      clock_time(snapshot.at),
+      short_duration(snapshot.live_lag),
+      if snapshot.open_lanes == 0 { "live" } else { "live + {snapshot.open_lanes}" },
+      snapshot.backlog_count.with_commas(),
+      snapshot.parked_count.with_commas(),
+      bar("#", snapshot.backlog_count, most) + bar("+", snapshot.parked_count, most),
+    ])
+  }
+
+  unicode.format_table(rows, [:right, :right, :left, :right, :right])
+}
+
+// Rounds up, so that only nothing is drawn as nothing.
+fn bar(mark: Str, count: Size, most: Size) -> Text {
+  if count == 0 { "" } else { mark.repeat((count * bar_width).ceil_div(most)) }
 }
 
 fn delay_table(split: Outcome, single: Outcome) -> Text {
@@ -68,6 +99,7 @@ fn describe_faults(split: Outcome) -> Text {
     + "and {counts.late.with_commas()} late messages.\n"
 }
 
+expect clock_time(26h + 5m + 9.9s) == "26:05:09"
 expect short_duration(0s) == "0.0s"
 expect short_duration(59_999ms) == "59.9s"
 expect short_duration(1m) == "1m 00s"

@@ -1,0 +1,56 @@
+// Snapshots of the lanes as they shrink and rejoin. They're taken from outside the cluster, so they
+// show what's true, which a node may not know yet.
+import ./cluster { Cluster }
+import ./events { Event }
+import ./sale { Arrival }
+
+pub type Interval = Duration where it >= 1s, "must be at least 1s"
+
+pub data Snapshot {
+  at: Duration,
+  live_lag: Duration,  // How long the live lane's oldest unsettled entry has been in the log.
+  backlog_count: Size = 0,
+  parked_count: Size = 0,
+  open_lanes: Size = 0,
+}
+
+pub type Timeline {
+  pub readonly snapshots: List<Snapshot> = [],
+  arrivals: [Arrival],
+  interval: Interval,
+  next_at: Duration = 0s,
+  backlog_left: Set<Event>? = none,  // None until the cut.
+}
+
+pub fn Timeline.new(arrivals: [Arrival], interval: Interval) -> Timeline {
+  Timeline { arrivals, interval }
+}
+
+pub fn Timeline.note_effect(edit self, event: Event) {
+  if edit @backlog_left is some(left) { _ = left.swap_remove(event) }
+}
+
+// Takes a snapshot if another interval has passed, or a lane has opened or closed.
+pub fn Timeline.observe(edit self, cluster: Cluster, now: Duration) {
+  if @backlog_left is none and cluster.live.backlog is some(backlog) {
+    skipped = cluster.log[backlog.start..backlog.cut]
+    @backlog_left = Set.of(skipped.filter(event => cluster.store.orders.status(event) is not :done))
+
+    // Show how far behind the consumer was as it made the cut.
+    @snapshots.push(Snapshot { at: now, live_lag: now - @arrivals[backlog.start].at })
+  }
+
+  open_lanes = cluster.live.lanes.count(lane => not lane.is_closed)
+  if now < @next_at and open_lanes == @snapshots.last()?.open_lanes { return }
+
+  oldest = cluster.live.window.checkpoint()
+  @snapshots.push(Snapshot {
+    at: now,
+    live_lag: if oldest < cluster.log.size { now - @arrivals[oldest].at } else { 0s },
+    backlog_count: @backlog_left?.size else 0,
+    parked_count: cluster.live.lanes.sum(lane => lane.waiting_count()),
+    open_lanes,
+  })
+
+  @next_at = now.round_down(@interval) + @interval
+}
