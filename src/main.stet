@@ -4,9 +4,9 @@ import random
 import ./log { LaneCount, Position }
 import ./outcome { simulate_sale }
 import ./report
-import ./sale { EventsPerOrder, FaultPercent, OrderCount, Sale, Span, logged_by }
+import ./sale { EventsPerOrder, OrderCount, Percent, Sale, Span, logged_by }
 import ./share { SharePercent }
-import ./simulation { Capacity, CrashCount, Faults, Plan, Setup }
+import ./simulation { Capacity, CrashCount, Faults, LossPercent, Plan, Setup }
 import ./timeline { Interval }
 
 // Simulates a swamped order log that is split into a live lane and catch-up lanes.
@@ -23,9 +23,9 @@ data Options {
   cut: Position?,                    // where to cut it, if not after its newest event
   workers: LaneCount = 3,            // catch-up lanes, with a worker for each
   share: SharePercent = 50,          // percent of the store that catch-up work is guaranteed
-  loss: FaultPercent = 1,            // percent of messages that are lost
-  repeats: FaultPercent = 2,         // percent of messages and of logged events that are repeated
-  late: FaultPercent = 1,            // percent of messages that are held up for up to 10s
+  loss: LossPercent = 1,             // percent of messages that are lost
+  repeats: Percent = 2,              // percent of messages and of logged events that are repeated
+  late: Percent = 1,                 // percent of messages that are held up for up to 10s
   crashes: CrashCount = 20,          // how many times a node crashes
   every: Interval = 30m,             // time between the timeline's rows
 }

@@ -75,7 +75,7 @@ test "a cut past the end of the log is refused" with scenarios {
 }
 
 test "options that could never finish are refused" with scenarios {
-  arguments = each("--loss 100", "--repeats 100", "--capacity 0", "--workers 0", "--share 0")
+  arguments = each("--loss 100", "--capacity 0", "--workers 0", "--share 0")
   with_tool(() => {
     result = run_command(arguments)
     expect result.exit_code == 2 and result.stdout == ""

@@ -5,10 +5,7 @@ import ./events { Event, OrderId }
 import ./log { Position }
 
 pub type Span = Duration where 0s <= it <= 8760h, "must be from 0s to 8760h, which is a year"
-
-// At 100%, nothing would ever get through, or stop being repeated.
-pub type FaultPercent = Int where 0 <= it <= 99
-
+pub type Percent = Int where 0 <= it <= 100
 pub type OrderCount = Int where 0 <= it <= 10_000_000
 pub type EventsPerOrder = Int where 1 <= it <= 100
 
@@ -21,8 +18,8 @@ pub data Sale {
   calm: Span,
   calm_orders: OrderCount,
   events_per_order: EventsPerOrder,
-  longest_gap: Span,             // Between an order's events.
-  repeat_percent: FaultPercent,  // How many events are logged twice.
+  longest_gap: Span,        // Between an order's events.
+  repeat_percent: Percent,  // How many events are logged twice.
 }
 
 pub data Arrival { at: Duration, event: Event }

@@ -19,7 +19,7 @@ test "the rush's orders are placed in the rush, and the rest after it" (seed: In
 
 test "each order's events first arrive in sequence, even all at once" (
   seed: Int,
-  repeat_percent: FaultPercent,
+  repeat_percent: Percent,
 ) {
   var rng = random.new(seed)
   sale = Sale { ..small_sale, longest_gap: each(0s, 5s), repeat_percent }

@@ -6,7 +6,7 @@ import ./events { Event }
 import ./log { LaneCount, Position }
 import ./messages { Consumer, Node }
 import ./network { MessageId }
-import ./sale { Arrival, FaultPercent, random_duration }
+import ./sale { Arrival, Percent, random_duration }
 import ./share { SharePercent }
 
 const shortest_delay = 20ms
@@ -21,12 +21,15 @@ const tick_interval = 100ms
 // Events a second. The clock counts microseconds.
 pub type Capacity = Int where 1 <= it <= 1_000_000
 
+// At 100%, nothing would ever get through.
+pub type LossPercent = Int where 0 <= it <= 99
+
 pub type CrashCount = Int where 0 <= it <= 1_000_000
 
 pub data Faults {
-  loss_percent: FaultPercent = 0,
-  repeat_percent: FaultPercent = 0,
-  late_percent: FaultPercent = 0,
+  loss_percent: LossPercent = 0,
+  repeat_percent: Percent = 0,
+  late_percent: Percent = 0,
   crashes: CrashCount = 0,
 }
 
@@ -173,22 +176,24 @@ fn Simulation.crash_any_node(edit self) {
   @fault_counts.crashes += 1
 }
 
-fn Simulation.happens(edit self, percent: FaultPercent) -> Bool { @rng.below(100) < percent }
+fn Simulation.happens(edit self, percent: Percent) -> Bool { @rng.below(100) < percent }
 
-// Decides the fate of each message that has just been sent. A repeat gets a fate of its own.
+// Decides the fate of each message that has just been sent. A second copy may be lost or late, but
+// isn't copied again.
 fn Simulation.route_new_messages(edit self) {
+  originals_end = @cluster.network.sent_count
   while @routed_count < @cluster.network.sent_count {
     id = @routed_count
     @routed_count += 1
+    if id < originals_end and @happens(@setup.faults.repeat_percent) {
+      @cluster.repeat(id)
+      @fault_counts.repeated += 1
+    }
+
     if @happens(@setup.faults.loss_percent) {
       @cluster.lose(id)
       @fault_counts.lost += 1
       continue
-    }
-
-    if @happens(@setup.faults.repeat_percent) {
-      @cluster.repeat(id)
-      @fault_counts.repeated += 1
     }
 
     var delay = random_duration(edit @rng, shortest_delay, longest_delay)

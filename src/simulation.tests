@@ -61,3 +61,14 @@ test "a node that has crashed does nothing until it's back" {
   while simulation.step() is none {}
   expect 20s <= simulation.now <= 22s
 }
+
+test "when every message is repeated, each is sent exactly twice" {
+  var rng = random.new(1)
+  arrivals = tiny_sale.arrivals(edit rng)
+  setup = Setup { capacity: 10, share: 50, faults: Faults { repeat_percent: 100 }, plan: none }
+  var simulation = Simulation.new(arrivals, setup, rng)
+  while not simulation.is_over() { simulation.step() }
+
+  check_finished(simulation.cluster)
+  expect simulation.cluster.network.sent_count == 2 * simulation.fault_counts.repeated
+}
