@@ -1,0 +1,33 @@
+#!/bin/sh
+# Runs the built program on full-size sales.
+set -eu
+
+expect_line() {
+  grep -qE -- "$1" out || { echo "expected a line like '$1' in:"; cat out; exit 1; }
+}
+
+# The default sale falls hours behind. Then three lanes open, and close one by one.
+"$PROGRAM" > out
+expect_line '^160,000 orders: 640,000 events took effect'
+expect_line '^3:00:[0-9]{2} +2h [0-9]{2}m +live +0 +0$'
+for lanes in 3 2 1; do expect_line "live \+ $lanes "; done
+expect_line '^New orders, split +[0-9,]+ +0\.[0-9]s '
+expect_line '^New orders, one lane +[0-9,]+ +3h '
+
+"$PROGRAM" > again
+cmp out again
+
+# The most workers, on a bad network.
+"$PROGRAM" --workers 100 --loss 10 --repeats 100 --late 10 --crashes 2000 \
+  --rush-orders 40000 --calm-orders 10000 > out
+expect_line '^50,000 orders: 200,000 events took effect'
+expect_line '^Faults: 2,000 crashes'
+
+# The longest orders, all logged at one instant.
+"$PROGRAM" --rush 0s --gap 0s --split-at 0s --rush-orders 2000 --calm-orders 0 --events 100 > out
+expect_line '^2,000 orders: 200,000 events took effect'
+
+code=0
+"$PROGRAM" --cut 999999999 2> out || code=$?
+[ "$code" = 2 ]
+expect_line "past the log's end"
