@@ -5,6 +5,7 @@ import ./live { Live }
 import ./log { LaneCount, Position, read_batch }
 import ./messages { Consumer, Node }
 import ./network { MessageId, Network }
+import ./safety { is_cleared_rightly, is_true }
 import ./share { SharePercent }
 import ./store { Store }
 import ./worker { Worker }
@@ -16,6 +17,8 @@ pub type Cluster {
   pub readonly workers: List<Worker> = [],
   pub readonly network: Network = Network.new(),
 }
+  claim every _, message in @network.in_flight { is_true(message, @store.orders.effects) }
+  claim is_cleared_rightly(@live.window, @store.orders.effects)
 
 pub fn Cluster.new(share: SharePercent) -> Cluster { Cluster { store: Store.new(share) } }
 

@@ -10,9 +10,16 @@ pub type Orders {
   claim every order: OrderId {
     (@done_counts.get(order) else 0) == count_for(@effects, order)
   }
+  claim every event: Event {
+    @effects.has(event) == (event.number <= (@done_counts.get(event.order) else 0))
+  }
 
 pub spec fn count_for(effects: [Event], order: OrderId) -> Int {
   effects.count(event => event.order == order)
+}
+
+pub spec fn is_predecessor_done(effects: [Event], event: Event) -> Bool {
+  event.number == 1 or effects.has(Event { order: event.order, number: event.number - 1 })
 }
 
 pub fn Orders.new() -> Orders {
@@ -29,8 +36,8 @@ pub fn Orders.done_count(self, order: OrderId) -> Size {
 }
 
 pub fn Orders.status(self, event: Event) -> Status {
-  claim (result is :done) == (event.number <= count_for(@effects, event.order))
-  claim (result is :ready) == (event.number == count_for(@effects, event.order) + 1)
+  claim (result is :done) == @effects.has(event)
+  claim (result is :ready) == (is_predecessor_done(@effects, event) and not @effects.has(event))
 
   done_count = @done_count(event.order)
   if event.number <= done_count { return :done }

@@ -57,10 +57,27 @@ fn Window.find_oldest(self, event: Event) -> Size? {
   if @slots[at].entry.event == event { at } else { none }
 }
 
+spec fn is_same_but_for_timer(a: Slot, b: Slot) -> Bool {
+  a.entry == b.entry and a.is_cleared == b.is_cleared
+}
+
 // Returns the slots to ask the store about now.
 pub fn Window.due_slots(edit self, now: Duration) -> List<Slot> {
+  claim every slot in result {
+    any held in old @slots { is_same_but_for_timer(slot, held) }
+  }
+
+  claim @slots.size == old @slots.size and @next == old @next
+  claim every at, slot in @slots { is_same_but_for_timer(slot, (old @slots)[at]) }
+
   var due = List<Slot>()
   for at in 0..@slots.size {
+    invariant @slots.size == old @slots.size
+    invariant every i, slot in @slots { is_same_but_for_timer(slot, (old @slots)[i]) }
+    invariant every slot in due {
+      any held in old @slots { is_same_but_for_timer(slot, held) }
+    }
+
     if now < @slots[at].ask_at or @find_oldest(@slots[at].entry.event) != at { continue }
     @slots[at].ask_at = now + retry_interval
     due.push(@slots[at])
