@@ -2,10 +2,12 @@
 // and they can be called in any order. Nodes learn about each other only from messages.
 import ./events { Event }
 import ./live { Live }
-import ./log { LaneCount, Position, read_batch }
+import ./log { LaneCount, LaneNumber, Position, read_batch }
 import ./messages { Consumer, Node }
 import ./network { MessageId, Network }
-import ./safety { is_cleared_rightly, is_true }
+import ./safety {
+  Facts, are_lanes_sound, closed_lanes_left_nothing, is_live_sound, is_true, is_worker_sound,
+}
 import ./share { SharePercent }
 import ./store { Store }
 import ./worker { Worker }
@@ -17,8 +19,23 @@ pub type Cluster {
   pub readonly workers: List<Worker> = [],
   pub readonly network: Network = Network.new(),
 }
-  claim every _, message in @network.in_flight { is_true(message, @store.orders.effects) }
-  claim is_cleared_rightly(@live.window, @store.orders.effects)
+  // These hold after every step. safety.stet explains them.
+  claim every _, message in @network.in_flight { is_true(message, facts(@log, @store, @live)) }
+  claim is_live_sound(@live.window, facts(@log, @store, @live))
+  claim are_lanes_sound(facts(@log, @store, @live))
+  claim @workers.size == @live.lanes.size
+  claim every lane, worker in @workers {
+    worker.lane == lane and is_worker_sound(worker, facts(@log, @store, @live))
+  }
+
+  // No step takes an effect back, not even a crash.
+  claim every method {
+    (old @store.orders.effects).is_prefix_of(@store.orders.effects)
+  }
+
+spec fn facts(log: [Event], store: Store, live: Live) -> Facts {
+  Facts { log, effects: store.orders.effects, backlog: live.backlog, lanes: live.lanes }
+}
 
 pub fn Cluster.new(share: SharePercent) -> Cluster { Cluster { store: Store.new(share) } }
 
@@ -86,5 +103,37 @@ pub fn Cluster.crash(edit self, node: Node) {
 
 // Whether the live lane has settled the whole log, and is the only lane left.
 pub fn Cluster.is_caught_up(self) -> Bool {
+  // No event is lost.
+  claim if result {
+    every event in @log { @store.orders.effects.has(event) }
+  } by {
+    prove every lane, _ in @live.lanes { @workers[lane].stage is :retired }
+    closed_lanes_left_nothing(facts(@log, @store, @live))
+  }
+
   @live.window.checkpoint() == @log.size and @workers.all(worker => worker.stage is :retired)
+}
+
+pub proof fn live_lane_waits_for_predecessors(cluster: Cluster) {
+  claim every _, message in cluster.network.in_flight {
+    if message is :apply(:live, event) and event.number > 1 {
+      cluster.store.orders.effects.has(Event { ..event, number: event.number - 1 })
+    }
+  }
+}
+
+pub proof fn closed_lane_has_nothing_left(cluster: Cluster, lane: LaneNumber) {
+  require lane < cluster.live.lanes.size and cluster.live.lanes[lane].is_closed
+
+  claim every event in cluster.live.lanes[lane].parked { cluster.store.orders.effects.has(event) }
+  claim cluster.live.backlog is some(backlog) and every at in backlog.start..backlog.cut {
+    event = cluster.log[at]
+    if event.order % cluster.live.lanes.size == lane { cluster.store.orders.effects.has(event) }
+  }
+}
+
+pub proof fn worker_retires_only_when_closed(cluster: Cluster) {
+  claim every lane, worker in cluster.workers {
+    if worker.stage is :retired { cluster.live.lanes[lane].is_closed }
+  }
 }

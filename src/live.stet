@@ -33,6 +33,18 @@ pub fn Live.split(edit self, cut: Position, lane_count: LaneCount) -> Bool {
 
 // Returns the requests to send now, new or repeated.
 pub fn Live.wake(edit self, now: Duration) -> List<Message> {
+  claim every request in result {
+    match request {
+      :apply(:live, event) => event.number == 1 or (old @window).has_cleared(event)
+      :check(_) => true
+      :fetch(:live, fetch) => fetch.assignment is none
+      else => false
+    }
+  }
+
+  claim @backlog == old @backlog and @lanes == old @lanes
+  claim @window.is_same_but_for_timers(old @window)
+
   var requests = List<Message>()
   for slot in @window.due_slots(now) {
     event = slot.entry.event

@@ -34,7 +34,18 @@ fn is_wanted(assignment: Assignment?, event: Event) -> Bool {
   part.backlog.lane_of(event.order) == part.lane
 }
 
+// The batch leaves out nothing that was asked for, and doesn't skip past the end of the events.
+pub spec fn is_complete(batch: Batch, events: [Event], assignment: Assignment?) -> Bool {
+  batch.from <= batch.next <= max(batch.from, events.size) and every position, event in events {
+    if batch.from <= position < batch.next and is_wanted(assignment, event) {
+      batch.entries.has(Entry { position, event })
+    }
+  }
+}
+
 pub fn read_batch(events: [Event], fetch: Fetch) -> Batch {
+  claim is_complete(result, events, fetch.assignment)
+
   end = if fetch.assignment is some(part) {
     min(part.backlog.cut, events.size)
   } else {
@@ -43,6 +54,8 @@ pub fn read_batch(events: [Event], fetch: Fetch) -> Batch {
 
   var next = fetch.from, entries = List<Entry>()
   while next < end and entries.size < fetch.limit {
+    invariant is_complete(Batch { from: fetch.from, next, entries }, events, fetch.assignment)
+
     event = events[next]
     if is_wanted(fetch.assignment, event) { entries.push(Entry { position: next, event }) }
     next += 1

@@ -17,6 +17,10 @@ pub fn Network.send(edit self, take message: Message) {
 }
 
 pub fn Network.send_all(edit self, take messages: List<Message>) {
+  claim every id, message in @in_flight {
+    (old @in_flight).get(id) == message or (old messages).has(message)
+  }
+
   for message in take messages { @send(message) }
 }
 

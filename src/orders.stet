@@ -7,6 +7,9 @@ pub type Orders {
 }
   // An order's first effect is its event 1, its second is its event 2, and so on.
   claim every at, event in @effects { event.number == count_for(@effects[..at], event.order) + 1 }
+  claim every event in @effects { @effects.count_of(event) == 1 }
+
+  // The counts are a summary of the effects.
   claim every order: OrderId {
     (@done_counts.get(order) else 0) == count_for(@effects, order)
   }

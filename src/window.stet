@@ -26,9 +26,19 @@ pub type Window {
 
 pub fn Window.new(start: Position) -> Window { Window { next: start } }
 
+// The window has yet to settle this entry: it's in hand, or hasn't been fetched.
+pub spec fn Window.owes(self, position: Int, event: Event) -> Bool {
+  position >= @next or any slot in @slots {
+    slot.entry.position == position and slot.entry.event == event
+  }
+}
+
 // Everything before this position is settled. It's all that a consumer saves of its window, so
 // after a crash it sees some settled events again.
 pub fn Window.checkpoint(self) -> Position {
+  claim result <= @next
+  claim every slot in @slots { result <= slot.entry.position }
+
   var oldest = @next
   for slot in @slots { oldest = min(oldest, slot.entry.position) }
   oldest
@@ -45,6 +55,13 @@ pub fn Window.due_fetch(edit self, now: Duration) -> Fetch? {
 
 // Takes a batch in hand, unless it's a repeat or an answer from before a crash.
 pub fn Window.accept(edit self, batch: Batch, now: Duration) {
+  claim @next == if batch.from == old @next { batch.next } else { old @next }
+  claim every slot in old @slots { @slots.has(slot) }
+  claim every slot in @slots { (old @slots).has(slot) or not slot.is_cleared }
+  claim if batch.from == old @next {
+    every entry in batch.entries { @owes(entry.position, entry.event) }
+  }
+
   if batch.from != @next { return }
   @fetch_at = if batch.next == @next { now + idle_interval } else { now }
   @next = batch.next
@@ -59,6 +76,16 @@ fn Window.find_oldest(self, event: Event) -> Size? {
 
 spec fn is_same_but_for_timer(a: Slot, b: Slot) -> Bool {
   a.entry == b.entry and a.is_cleared == b.is_cleared
+}
+
+pub spec fn Window.is_same_but_for_timers(self, other: Window) -> Bool {
+  @next == other.next
+    and @slots.size == other.slots.size
+    and every at, slot in @slots { is_same_but_for_timer(slot, other.slots[at]) }
+}
+
+pub spec fn Window.has_cleared(self, event: Event) -> Bool {
+  any slot in @slots { slot.is_cleared and slot.entry.event == event }
 }
 
 // Returns the slots to ask the store about now.

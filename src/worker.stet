@@ -3,6 +3,7 @@
 import ./events { Event, Status }
 import ./log { Assignment, Batch, Fetch, LaneNumber }
 import ./messages { Message, Report }
+import ./safety { Facts, are_lanes_sound, is_true, is_worker_sound }
 import ./window { Window, retry_interval }
 
 pub type Stage =
@@ -23,6 +24,15 @@ pub fn Worker.new(lane: LaneNumber) -> Worker { Worker { lane } }
 
 // Returns the requests to send now, new or repeated.
 pub fn Worker.wake(edit self, now: Duration) -> List<Message> {
+  // Whatever the rest of the cluster is like, a sound worker stays sound and tells the truth.
+  claim every facts: Facts {
+    if are_lanes_sound(facts) and is_worker_sound(old self, facts) {
+      is_worker_sound(self, facts) and every request in result { is_true(request, facts) }
+    }
+  }
+
+  claim @lane == old @lane
+
   if @stage is :backlog(assignment) and @window.checkpoint() >= assignment.backlog.cut {
     self = Worker { lane: @lane, stage: :parked }
   }
