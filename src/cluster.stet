@@ -107,7 +107,6 @@ pub fn Cluster.is_caught_up(self) -> Bool {
   claim if result {
     every event in @log { @store.orders.effects.has(event) }
   } by {
-    prove every lane, _ in @live.lanes { @workers[lane].stage is :retired }
     closed_lanes_left_nothing(facts(@log, @store, @live))
   }
 

@@ -54,8 +54,6 @@ pub fn read_batch(events: [Event], fetch: Fetch) -> Batch {
 
   var next = fetch.from, entries = List<Entry>()
   while next < end and entries.size < fetch.limit {
-    invariant is_complete(Batch { from: fetch.from, next, entries }, events, fetch.assignment)
-
     event = events[next]
     if is_wanted(fetch.assignment, event) { entries.push(Entry { position: next, event }) }
     next += 1

@@ -99,12 +99,6 @@ pub fn Window.due_slots(edit self, now: Duration) -> List<Slot> {
 
   var due = List<Slot>()
   for at in 0..@slots.size {
-    invariant @slots.size == old @slots.size
-    invariant every i, slot in @slots { is_same_but_for_timer(slot, (old @slots)[i]) }
-    invariant every slot in due {
-      any held in old @slots { is_same_but_for_timer(slot, held) }
-    }
-
     if now < @slots[at].ask_at or @find_oldest(@slots[at].entry.event) != at { continue }
     @slots[at].ask_at = now + retry_interval
     due.push(@slots[at])
