@@ -20,7 +20,7 @@ pub fn Lane.new() -> Lane { Lane {} }
 pub fn Lane.waiting_count(self) -> Size { @parked.size - @finished_count }
 
 pub fn Lane.park(edit self, event: Event) {
-  require not @is_closed
+  proved require not @is_closed
   claim self == Lane { ..old self, parked: old @parked + [event] }
 
   @parked.push(event)

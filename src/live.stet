@@ -14,6 +14,13 @@ pub type Live {
 }
   claim @lanes.size == (@backlog?.lane_count else 0)
 
+  // An event is parked for the lane that has its order's history.
+  claim every number, lane in @lanes {
+    every event in lane.parked {
+      @backlog is some(backlog) and backlog.lane_of(event.order) == number
+    }
+  }
+
 pub fn Live.new() -> Live { Live {} }
 
 // Leaves all that's unsettled before `cut` to new catch-up lanes, and resumes at `cut`. Returns

@@ -25,7 +25,5 @@ pub fn Network.send_all(edit self, take messages: List<Message>) {
 }
 
 pub fn Network.remove(edit self, id: MessageId) -> Message {
-  require @in_flight.has(id)
-
-  @in_flight.swap_remove(id) else panic("the message is in flight")
+  @in_flight.swap_remove(id) else panic("a message arrives or is lost only once")
 }
