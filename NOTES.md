@@ -13,3 +13,24 @@
 5. No event is lost, whatever crashes, and whichever messages are lost, late or repeated.
 6. A new order is never parked behind the backlog.
 7. Once the faults stop, every event takes effect and the lanes rejoin.
+
+## Other rules
+- An order is old if its first event is before the cut, and all of its events then count as old,
+  even those that took effect before the split. The run with one lane uses the same two groups.
+- An event's delay runs from when it first reached the log until it took effect. Percentiles are by
+  nearest rank, and printed times are rounded down.
+- Positions count from 0, and include repeats. The event at the cut is the live lane's first.
+- A cut past the log's end at `--split-at` is refused. If the consumer has already settled
+  everything before the cut, there's no split. If it's down then, it splits when it's back.
+- An order's lane is its number modulo the number of workers. Lanes don't take over each other's
+  work, and a lane's parked events wait for the whole of its backlog.
+- The share applies to work that has reached the store. A turn that one side can't use goes to the
+  other, and isn't owed back. Asking where an event stands takes no turn.
+- A consumer has about 8 events in hand, and asks again after a second with no answer. That's why
+  one consumer can't use the whole store.
+- A message takes 20 to 80 ms. One that's repeated is sent twice, and each copy may be lost or late.
+- Crashes are spread over the events that take effect. The log, the store or a running consumer is
+  down for 1 to 30 seconds, and always comes back with what it had saved. Events still reach the
+  log while it's down. Messages to a node that's down vanish, and aren't counted as lost.
+- The timeline, the turns and the fault counts describe the run with the split.
+- A sale has at most 10 million orders in each of its two parts, and 100 events in an order.
