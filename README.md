@@ -44,7 +44,7 @@ new orders, beside those of the same sale with no split.
     tmp/main --cut 350000                     # leave some of the backlog to the live lane
     tmp/main --loss 5 --repeats 30 --crashes 500
 
-That first run takes under two seconds. 16 million events take about a minute and 3 GB. A wrong
+The default sale takes under two seconds. 16 million events take about a minute and 3 GB. A wrong
 option exits with 2.
 
 ## How it works

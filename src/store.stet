@@ -18,6 +18,10 @@ pub type Store {
   claim every request in @live_queue { request.consumer is :live }
   claim every request in @catch_up_queue { request.consumer is :worker(_) }
 
+  // Only a turn moves the share's counts, and nothing changes its percentage.
+  claim every method except [take_turn] { @share == old @share }
+  claim every method { @share.percent == old @share.percent }
+
 pub fn Store.new(percent: SharePercent) -> Store { Store { share: Share.new(percent) } }
 
 pub fn Store.live_waits(self) -> Bool { not @live_queue.is_empty() }
@@ -62,7 +66,7 @@ pub fn Store.take_turn(edit self) -> Message? {
 
 // The share is saved with the orders, or frequent crashes could starve catch-up work.
 pub fn Store.crash(edit self) {
-  claim identical(@orders, old @orders) and @share == old @share
+  claim identical(@orders, old @orders)
 
   @live_queue.clear()
   @catch_up_queue.clear()
