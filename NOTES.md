@@ -30,7 +30,8 @@
   one consumer can't use the whole store.
 - A message takes 20 to 80 ms. One that's repeated is sent twice, and each copy may be lost or late.
 - Crashes are spread over the events that take effect. The log, the store or a running consumer is
-  down for 1 to 30 seconds, and always comes back with what it had saved. Events still reach the
-  log while it's down. Messages to a node that's down vanish, and aren't counted as lost.
+  down for 1 to 30 seconds, and always comes back with what it had saved. A crash may hit a node
+  that's already down, whose downtime then starts again. Events still reach the log while it's down.
+  Messages to a node that's down vanish, and aren't counted as lost.
 - The timeline, the turns and the fault counts describe the run with the split.
 - A sale has at most 10 million orders in each of its two parts, and 100 events in an order.

@@ -10,6 +10,7 @@ import ./safety {
 }
 import ./share { SharePercent }
 import ./store { Store }
+import ./window { Window }
 import ./worker { Worker }
 
 pub type Cluster {
@@ -93,6 +94,14 @@ pub fn Cluster.repeat(edit self, id: MessageId) { @network.send(@network.in_flig
 
 // The node forgets all that it hadn't saved.
 pub fn Cluster.crash(edit self, node: Node) {
+  claim match node {
+    :log => @log == old @log
+    :store => not @store.live_waits() and not @store.catch_up_waits()
+    :consumer(:live) => @live.window == Window.new((old @live.window).checkpoint())
+    :consumer(:worker(lane)) =>
+      @workers[lane].window == Window.new((old @workers)[lane].window.checkpoint())
+  }
+
   match node {
     :log => {}
     :store => @store.crash()

@@ -45,6 +45,26 @@ test "a crash between an effect and its answer doesn't repeat the effect" {
   expect rig.effects() == [event(0, 1), event(0, 2)]
 }
 
+test "a crash loses what that node had in hand, and nothing else" {
+  node = each(Node.log, Node.store, Node.consumer(:live), Node.consumer(:worker(1)))
+  var rig = rig_with(List.filled_by(60, order => event(order, 1)))
+  rig.cluster.split(40, 2)
+  rig.run(8, _ => false)
+  before = rig.cluster
+  expect before.store.live_waits() and before.store.catch_up_waits()
+
+  rig.cluster.crash(node)
+  after = rig.cluster
+  expect after.log == before.log and after.store.orders == before.store.orders
+  expect after.store.live_waits() == (node != :store)
+  expect after.store.catch_up_waits() == (node != :store)
+  expect after.live.window.slots.is_empty() == (node == :consumer(:live))
+  expect after.live.window.checkpoint() == before.live.window.checkpoint()
+  expect after.workers[1].window.slots.is_empty() == (node == :consumer(:worker(1)))
+  expect after.workers[1].window.checkpoint() == before.workers[1].window.checkpoint()
+  expect after.workers[0] == before.workers[0]
+}
+
 test "a new order goes past a stuck worker, and an old order's event waits for it" {
   var rig = rig_with([event(0, 1), event(0, 2), event(1, 1), event(1, 2)])
   rig.cluster.split(1, 1)

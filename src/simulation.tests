@@ -1,4 +1,5 @@
 import ./audit { check_finished, check_safety }
+import ./messages { Message }
 import ./sale { Sale, logged_by }
 
 const tiny_sale = Sale {
@@ -40,7 +41,7 @@ test "a sale ends with every event applied and the lanes rejoined, through any f
 // Orders below 1,000 are the backlog. Both sides have far more work than the store can take.
 test "in a swamped store, catch-up work gets its share of the effects, and the live lane the rest" {
   share = each(1, 25, 50, 90, 99)
-  arrivals = List.filled_by(2000, order => Arrival { at: 0s, event: Event { order, number: 1 } })
+  arrivals = orders_at_once(2000)
   plan = Plan { at: 0s, cut: 1000, lane_count: 2 }
   setup = Setup { capacity: 10, share, faults: Faults {}, plan }
 
@@ -60,6 +61,102 @@ test "a node that has crashed does nothing until it's back" {
 
   while simulation.step() is none {}
   expect 20s <= simulation.now <= 22s
+}
+
+// Each order has one event, and half of them are left to two workers, so every node stays busy.
+fn busy_simulation(arrivals: [Arrival], faults: Faults, seed: Int) -> Simulation {
+  plan = Plan { at: 0s, cut: arrivals.size / 2, lane_count: 2 }
+  Simulation.new(arrivals, Setup { capacity: 10, share: 50, faults, plan }, random.new(seed))
+}
+
+fn orders_at_once(count: Size) -> List<Arrival> {
+  List.filled_by(count, order => Arrival { at: 0s, event: Event { order, number: 1 } })
+}
+
+fn has_work_in_hand(cluster: Cluster, node: Node) -> Bool {
+  match node {
+    :log => false
+    :store => cluster.store.live_waits() or cluster.store.catch_up_waits()
+    :consumer(:live) => not cluster.live.window.slots.is_empty()
+    :consumer(:worker(lane)) => not cluster.workers[lane].window.slots.is_empty()
+  }
+}
+
+fn sender(message: Message) -> Node {
+  match message {
+    :batch(_, _) => :log
+    :verdict(_, _, _) => :store
+    :fetch(consumer, _) | :apply(consumer, _) => :consumer(consumer)
+    :check(_) | :assign(_) | :parked(_, _) | :close(_) => :consumer(:live)
+    :join(lane) | :report(lane, _) => :consumer(:worker(lane))
+  }
+}
+
+test "every crash that's counted takes a node down for 1 to 30 seconds, and any node may be hit" {
+  arrivals = orders_at_once(100)
+  var crashed = Set<Node>(), downtimes = List<Duration>()
+  for seed in 0..60 {
+    // With one crash in a run, the node has had time to pick up work that it can forget.
+    var simulation = busy_simulation(arrivals, Faults { crashes: 1 }, seed)
+    while simulation.fault_counts.crashes == 0 {
+      expect simulation.down_until.is_empty() and not simulation.is_over()
+      simulation.step()
+    }
+
+    expect simulation.down_until.size == 1
+    for node, back_at in simulation.down_until {
+      expect not has_work_in_hand(simulation.cluster, node)
+      _ = crashed.add(node)
+      downtimes.push(back_at - simulation.now)
+    }
+  }
+
+  expect crashed
+    == Set.of([Node.log, :store, :consumer(:live), :consumer(:worker(0)), :consumer(:worker(1))])
+  expect downtimes.all(downtime => 1s <= downtime <= 30s)
+  expect downtimes.any(downtime => downtime < 5s) and downtimes.any(downtime => downtime > 25s)
+}
+
+test "a node that's down takes nothing in hand and sends nothing" (seed: Int) {
+  set_time_limit(120s)
+  arrivals = orders_at_once(40)
+  var simulation = busy_simulation(arrivals, Faults { crashes: 8 }, seed)
+  while not simulation.is_over() {
+    down_until = simulation.down_until
+    first_new_id = simulation.cluster.network.sent_count
+    simulation.step()
+
+    for node, back_at in down_until {
+      if simulation.now >= back_at { continue }
+      expect not has_work_in_hand(simulation.cluster, node)
+      for id in first_new_id..simulation.cluster.network.sent_count {
+        expect sender(simulation.cluster.network.in_flight[id]) != node
+      }
+    }
+  }
+
+  expect simulation.fault_counts == FaultCounts { crashes: 8 }
+}
+
+test "the log is cut on time, or as soon as the live lane is back" {
+  (back_at, cut_at) = each((0s, 2s), (20.05s, 20.1s))
+  arrivals = orders_at_once(100)
+  plan = Plan { at: 2s, cut: 100, lane_count: 2 }
+  setup = Setup { capacity: 10, share: 50, faults: Faults {}, plan }
+  var simulation = Simulation.new(arrivals, setup, random.new(1))
+  simulation.down_until[:consumer(:live)] = back_at
+
+  while simulation.cluster.live.backlog is none and not simulation.is_over() { simulation.step() }
+  expect simulation.now == cut_at
+}
+
+test "crashes are spread over the events that take effect" {
+  arrivals = orders_at_once(100)
+  var simulation = busy_simulation(arrivals, Faults { crashes: 400 }, 1)
+  for quarter in 1..=4 {
+    while simulation.cluster.store.orders.effects.size < 25 * quarter { simulation.step() }
+    expect (simulation.fault_counts.crashes - 100 * quarter).abs() <= 30
+  }
 }
 
 test "when every message is repeated, each is sent exactly twice" {
