@@ -169,3 +169,50 @@ test "when every message is repeated, each is sent exactly twice" {
   check_finished(simulation.cluster)
   expect simulation.cluster.network.sent_count == 2 * simulation.fault_counts.repeated
 }
+
+// Runs to the end, and returns how long each message was to take, or none if it was lost at once.
+fn Simulation.watch_messages(edit self) -> List<Duration?> {
+  var fates = List<Duration?>()
+  while not @is_over() {
+    @step()
+    for id in fates.size..@cluster.network.sent_count {
+      booked = @agenda.unordered().first_where(entry => entry.action == :deliver(id))
+      expect @cluster.network.in_flight.has(id) == (booked is not none)
+      fates.push(booked.map(entry => entry.at - @now))
+    }
+  }
+
+  fates
+}
+
+fn is_about(percent: Percent, part: Size, whole: Size) -> Bool {
+  (100 * part - percent * whole).abs() <= 2 * whole
+}
+
+test "with no faults, every message is sent once and takes 20 to 80 ms" {
+  arrivals = orders_at_once(200)
+  var simulation = busy_simulation(arrivals, Faults {}, 1)
+  delays = simulation.watch_messages().map(fate => fate else panic("a message was lost"))
+
+  expect simulation.fault_counts == FaultCounts {}
+  expect delays.all(delay => 20ms <= delay <= 80ms)
+  expect delays.any(delay => delay < 21ms) and delays.any(delay => delay > 79ms)
+}
+
+test "messages are lost, repeated and late as often as was asked, and as was counted" {
+  arrivals = orders_at_once(1000)
+  faults = Faults { loss_percent: 10, repeat_percent: 30, late_percent: 20 }
+  var simulation = busy_simulation(arrivals, faults, 1)
+  fates = simulation.watch_messages()
+  delays = fates.filter_map(fate => fate)
+  counts = simulation.fault_counts
+
+  expect counts.lost == fates.size - delays.size and is_about(10, counts.lost, fates.size)
+  expect is_about(30, counts.repeated, fates.size - counts.repeated)
+  expect is_about(20, counts.late, delays.size)
+
+  // A holdup is from 0 to 10s, so about 3 in 1,000 are too short to be seen.
+  seen_late = delays.count(delay => delay > 80ms)
+  expect seen_late <= counts.late and 100 * seen_late >= 99 * counts.late
+  expect delays.all(delay => delay <= 10.08s) and delays.any(delay => delay > 9.9s)
+}
