@@ -81,3 +81,49 @@ test "options that could never finish are refused" with scenarios {
     expect result.exit_code == 2 and result.stdout == ""
   })
 }
+
+// Every value differs from its default and from the others, so an option that's ignored, or passed
+// in another's place, gives a different report.
+test "every option reaches the run that it describes" with scenarios {
+  given = Sale {
+    rush: 7s,
+    rush_orders: 150,
+    calm: 50s,
+    calm_orders: 60,
+    events_per_order: 3,
+    longest_gap: 11s,
+    repeat_percent: 9,
+  }
+
+  faults = Faults { loss_percent: 4, repeat_percent: 9, late_percent: 6, crashes: 2 }
+  plan = Plan { at: 13s, cut: 310, lane_count: 5 }
+  with_split = Setup { capacity: 12, share: 35, faults, plan }
+  one_lane = Setup { capacity: 12, share: 35, faults, plan: none }
+
+  var rng = random.new(77)
+  arrivals = given.arrivals(edit rng)
+  expected = report.render(
+    given,
+    simulate_sale(arrivals, 310, with_split, 8s, rng),
+    simulate_sale(arrivals, 310, one_lane, 8s, rng),
+  )
+  expect expected.contains("to 5 catch-up workers") and expected.contains("Its share is 35%")
+
+  arguments = "--seed 77 --rush 7s --rush-orders 150 --calm 50s --calm-orders 60 --events 3 "
+    + "--gap 11s --capacity 12 --split-at 13s --cut 310 --workers 5 --share 35 --loss 4 "
+    + "--repeats 9 --late 6 --crashes 2 --every 8s"
+  with_tool(() => {
+    expect run_command(arguments) == CommandResult { stdout: expected }
+  })
+}
+
+test "the cut is after the newest event at --split-at, unless it's given" with scenarios {
+  // The rush's ten events arrive at once, and the other orders over the next hour.
+  arguments = "--rush 0s --rush-orders 10 --calm 1h --calm-orders 5 --events 1 --repeats 0"
+  with_tool(() => {
+    output = run_command("{arguments} --split-at 0s").stdout
+    expect output.contains("from position 0 to the cut at 10,")
+    expect delay_row(output, "Old orders, split").0 == "10"
+    expect delay_row(output, "New orders, split").0 == "5"
+  })
+}

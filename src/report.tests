@@ -1,0 +1,81 @@
+// No two figures here are the same, so one that's printed in another's place is seen.
+import ./delays { Delays }
+import ./log { Backlog }
+import ./share { Share }
+import ./simulation { FaultCounts }
+
+const sample_sale = Sale {
+  rush: 1h,
+  rush_orders: 1200,
+  calm: 7h,
+  calm_orders: 34,
+  events_per_order: 4,
+  longest_gap: 30m,
+  repeat_percent: 2,
+}
+
+fn share_after(percent: Int, contested_turns: Size) -> Share {
+  var share = Share.new(percent)
+  for _ in 0..contested_turns { _ = share.pick(true, true) }
+  share
+}
+
+fn split_run() -> Outcome {
+  Outcome {
+    delays: Delays {
+      new_orders: Summary { event_count: 1900, median: 0.7s, p99: 14.3s, worst: 25.4s },
+      old_orders: Summary { event_count: 3036, median: 5m + 6s, p99: 17m + 8s, worst: 29m + 1s },
+    },
+    snapshots: [
+      Snapshot { at: 1h, live_lag: 31m + 51s },
+      Snapshot {
+        at: 2h + 3s,
+        live_lag: 2.7s,
+        backlog_count: 2400,
+        parked_count: 600,
+        open_lanes: 3,
+      },
+      Snapshot { at: 3h + 4m, live_lag: 0.9s, backlog_count: 0, parked_count: 5, open_lanes: 1 },
+    ],
+    effect_count: 4936,
+    backlog: Backlog { start: 1111, cut: 3777, lane_count: 3 },
+    share: share_after(30, 4000),
+    fault_counts: FaultCounts { lost: 1001, repeated: 2002, late: 3003, crashes: 20 },
+  }
+}
+
+fn single_run() -> Outcome {
+  Outcome {
+    delays: Delays {
+      new_orders: Summary { event_count: 1901, median: 3h + 38m, p99: 4h + 5m, worst: 4h + 7m },
+      old_orders: Summary { event_count: 3037, median: 2h + 33m, p99: 4h + 16m, worst: 4h + 19m },
+    },
+    snapshots: [Snapshot { at: 9h, live_lag: 8h }],
+    effect_count: 4938,
+    backlog: none,
+    share: share_after(40, 0),
+    fault_counts: FaultCounts { lost: 7, repeated: 8, late: 9, crashes: 10 },
+  }
+}
+
+test "each figure is printed in its own place, from the run that it describes" {
+  expect render(sample_sale, split_run(), single_run()) == """
+    1,234 orders: 4,936 events took effect, each once and in sequence.
+    The live lane skipped from position 1,111 to the cut at 3,777, and left that to 3 catch-up workers.
+    Catch-up work got 1,200 of the 4,000 turns that both sides wanted. Its share is 30%.
+
+       Time  live lag  lanes     backlog #  parked +
+    1:00:00   31m 51s  live              0         0
+    2:00:03      2.7s  live + 3      2,400       600  ########################++++++
+    3:04:00      0.9s  live + 1          0         5  +
+
+    Delays                events  median      99%    worst
+    New orders, split      1,900    0.7s    14.3s    25.4s
+    New orders, one lane   1,901  3h 38m   4h 05m   4h 07m
+    Old orders, split      3,036  5m 06s  17m 08s  29m 01s
+    Old orders, one lane   3,037  2h 33m   4h 16m   4h 19m
+
+    Faults: 20 crashes, and 1,001 lost, 2,002 repeated and 3,003 late messages.
+
+    """
+}
