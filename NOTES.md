@@ -34,4 +34,7 @@
   that's already down, whose downtime then starts again. Events still reach the log while it's down.
   Messages to a node that's down vanish, and aren't counted as lost.
 - The timeline, the turns and the fault counts describe the run with the split.
+- The timeline has a row at each interval, two at the cut, and one when a lane closes. The live lag
+  is the age of the live lane's oldest unsettled entry. The backlog counts each event once, until it
+  takes effect. A parked entry, even a repeat, counts until the live lane hears that it's done.
 - A sale has at most 10 million orders in each of its two parts, and 100 events in an order.

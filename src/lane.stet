@@ -32,6 +32,7 @@ pub fn Lane.on_report(edit self, finished_count: Size) {
   require finished_count <= @parked.size
   claim @is_closed == (old @is_closed or finished_count == @parked.size)
   claim @parked == old @parked
+  claim @finished_count == max(old @finished_count, finished_count)
 
   @finished_count = max(@finished_count, finished_count)
   if finished_count == @parked.size { @is_closed = true }

@@ -1,3 +1,5 @@
+import ./cluster { Cluster }
+import ./delays { Summary }
 import ./sale { Sale, logged_by }
 import ./simulation { Faults, Plan }
 
@@ -11,13 +13,16 @@ const swamped = Sale {
   repeat_percent: 5,
 }
 
+fn setup_for(cut: Position) -> Setup {
+  faults = Faults { loss_percent: 2, repeat_percent: 5, late_percent: 2, crashes: 2 }
+  Setup { capacity: 30, share: 50, faults, plan: Plan { at: 20s, cut, lane_count: 3 } }
+}
+
 test "the timeline shows the lanes open, shrink and close one by one" {
   var rng = random.new(each(1..=5))
   arrivals = swamped.arrivals(edit rng)
-  plan = Plan { at: 20s, cut: logged_by(arrivals, 20s), lane_count: 3 }
-  faults = Faults { loss_percent: 2, repeat_percent: 5, late_percent: 2, crashes: 2 }
-  setup = Setup { capacity: 30, share: 50, faults, plan }
-  snapshots = simulate_sale(arrivals, plan.cut, setup, 5s, rng).snapshots
+  cut = logged_by(arrivals, 20s)
+  snapshots = simulate_sale(arrivals, cut, setup_for(cut), 5s, rng).snapshots
 
   var open_lanes = snapshots.map(snapshot => snapshot.open_lanes)
   open_lanes.dedup()
@@ -31,4 +36,113 @@ test "the timeline shows the lanes open, shrink and close one by one" {
   for snapshot in snapshots {
     if snapshot.open_lanes == 0 { expect snapshot.backlog_count + snapshot.parked_count == 0 }
   }
+}
+
+test "the parked count falls as workers report, and not only when their lanes close" {
+  var rng = random.new(each(1..=5))
+  arrivals = swamped.arrivals(edit rng)
+  cut = logged_by(arrivals, 20s)
+
+  // A lane drains what's parked for it in a few seconds, so this looks every second.
+  snapshots = simulate_sale(arrivals, cut, setup_for(cut), 1s, rng).snapshots
+  stretches = snapshots.chunks_by(snapshot => snapshot.open_lanes)
+  expect stretches.any(rows => not rows.map(snapshot => snapshot.parked_count).is_sorted())
+}
+
+// What follows works the figures out again from NOTES.md, slowly, by watching a second run with the
+// same seed. It mustn't call timeline.stet or delays.stet, which it checks.
+
+fn plain_snapshot(cluster: Cluster, arrivals: [Arrival], now: Duration) -> Snapshot {
+  window = cluster.live.window
+  var live_lag = 0s
+  for at in 0..cluster.log.size {
+    is_unsettled = at >= window.next or window.slots.any(slot => slot.entry.position == at)
+    if is_unsettled { live_lag = max(live_lag, now - arrivals[at].at) }
+  }
+
+  backlog = cluster.live.backlog else return Snapshot { at: now, live_lag }
+  open_lanes = cluster.live.lanes.filter(lane => not lane.is_closed)
+  left = Set.of(cluster.log[..backlog.cut]).difference(Set.of(cluster.store.orders.effects))
+  Snapshot {
+    at: now,
+    live_lag,
+    backlog_count: left.size,
+    parked_count: open_lanes.sum(lane => lane.parked[lane.finished_count..].size),
+    open_lanes: open_lanes.size,
+  }
+}
+
+fn plain_summary(delays: [Duration]) -> Summary {
+  Summary {
+    event_count: delays.size,
+    median: plain_percentile(delays, 50),
+    p99: plain_percentile(delays, 99),
+    worst: plain_percentile(delays, 100),
+  }
+}
+
+fn plain_percentile(delays: [Duration], percent: Int) -> Duration {
+  enough =
+    delays.filter(limit => 100 * delays.count(delay => delay <= limit) >= percent * delays.size)
+  enough.min() else panic("the group has events")
+}
+
+fn open_lane_count(cluster: Cluster) -> Size {
+  cluster.live.lanes.count(lane => not lane.is_closed)
+}
+
+test "the timeline has the rows that a plain observer would take" {
+  var rng = random.new(each(1..=3))
+  arrivals = swamped.arrivals(edit rng)
+  cut = logged_by(arrivals, each(15s, 20s))
+  outcome = simulate_sale(arrivals, cut, setup_for(cut), 3s, rng)
+
+  var simulation = Simulation.new(arrivals, setup_for(cut), rng)
+  var rows = List.filled(1, Snapshot { at: 0s, live_lag: 0s })
+  while not simulation.is_over() {
+    earlier = simulation.now
+    was_split = simulation.cluster.live.backlog is not none
+    were_open = open_lane_count(simulation.cluster)
+    oldest = simulation.cluster.live.window.checkpoint()
+    simulation.step()
+
+    now = simulation.now
+    if not was_split and simulation.cluster.live.backlog is not none {
+      rows.push(Snapshot { at: now, live_lag: now - arrivals[oldest].at })
+    }
+
+    if now.seconds() / 3 > earlier.seconds() / 3
+        or open_lane_count(simulation.cluster) != were_open {
+      rows.push(plain_snapshot(simulation.cluster, arrivals, now))
+    }
+  }
+
+  expect outcome.snapshots == rows
+}
+
+test "the delays and counts are those that a plain observer would measure" {
+  var rng = random.new(each(1..=2))
+  arrivals = swamped.arrivals(edit rng)
+  cut = logged_by(arrivals, 15s)
+  setup = each(setup_for(cut), Setup { ..setup_for(cut), plan: none })
+  outcome = simulate_sale(arrivals, cut, setup, 1h, rng)
+
+  var simulation = Simulation.new(arrivals, setup, rng)
+  var old_delays = List<Duration>(), new_delays = List<Duration>()
+  while not simulation.is_over() {
+    simulation.step()
+    for event in simulation.cluster.store.orders.effects[old_delays.size + new_delays.size..] {
+      first = arrivals.first_where(arrival => arrival.event == event) else panic("it was logged")
+      is_old = arrivals[..cut].any(arrival => arrival.event == Event { ..event, number: 1 })
+      edit group = if is_old { old_delays } else { new_delays }
+      group.push(simulation.now - first.at)
+    }
+  }
+
+  expect outcome.delays.old_orders == plain_summary(old_delays)
+  expect outcome.delays.new_orders == plain_summary(new_delays)
+  expect outcome.effect_count == 2000
+  expect outcome.backlog == simulation.cluster.live.backlog
+  expect outcome.share == simulation.cluster.store.share
+  expect outcome.fault_counts == simulation.fault_counts
 }

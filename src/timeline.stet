@@ -1,5 +1,4 @@
-// Snapshots of the lanes as they shrink and rejoin. They're taken from outside the cluster, so they
-// show what's true, which a node may not know yet.
+// Snapshots of the lanes as they shrink and rejoin, taken from outside the cluster.
 import ./cluster { Cluster }
 import ./events { Event }
 import ./sale { Arrival }
@@ -8,9 +7,9 @@ pub type Interval = Duration where it >= 1s, "must be at least 1s"
 
 pub data Snapshot {
   at: Duration,
-  live_lag: Duration,  // How long the live lane's oldest unsettled entry has been in the log.
-  backlog_count: Size = 0,
-  parked_count: Size = 0,
+  live_lag: Duration,       // How long the live lane's oldest unsettled entry has been in the log.
+  backlog_count: Size = 0,  // Events that were skipped at the cut, and haven't taken effect.
+  parked_count: Size = 0,   // Parked entries that their workers haven't yet reported done.
   open_lanes: Size = 0,
 }
 
