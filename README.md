@@ -78,6 +78,9 @@ late or repeated. [safety.stet](src/safety.stet) has the argument.
   every logged event has taken effect.
 - The store uses a turn whenever work is in its queues. Over any stretch of the turns that both
   sides have work queued for, each gets its share to within one turn.
+- No request is passed over. The store queues any event that's next in its order, and one that's nth
+  in its side's queue takes effect within 100n/p turns, rounded up, where p is that side's
+  percentage. That's unless the store crashes, which empties its queues.
 
 ## What's only tested
 

@@ -34,11 +34,18 @@ pub type Cluster {
     (old @store.orders.effects).is_prefix_of(@store.orders.effects)
   }
 
+  // Only a turn moves the share's counts.
+  claim every method except [take_turn] { @store.share == old @store.share }
+
 spec fn facts(log: [Event], store: Store, live: Live) -> Facts {
   Facts { log, effects: store.orders.effects, backlog: live.backlog, lanes: live.lanes }
 }
 
-pub fn Cluster.new(share: SharePercent) -> Cluster { Cluster { store: Store.new(share) } }
+pub fn Cluster.new(share: SharePercent) -> Cluster {
+  claim result.store.share.percent == share
+
+  Cluster { store: Store.new(share) }
+}
 
 pub fn Cluster.append(edit self, event: Event) { @log.push(event) }
 

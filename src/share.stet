@@ -9,7 +9,7 @@ pub type Side = live | catch_up
 // can't save up turns while it's idle and then shut the other out.
 pub type Share {
   pub readonly percent: SharePercent,
-  credit: Int = 0,  // What catch-up work is owed, in hundredths of a turn.
+  pub readonly credit: Int = 0,  // What catch-up work is owed, in hundredths of a turn.
   pub readonly contested_turns: Size = 0,
   pub readonly catch_up_turns: Size = 0,  // How many of the contested turns it got.
 }

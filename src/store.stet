@@ -1,8 +1,10 @@
 // The order store: the one node where events take effect. It applies one event in each turn, and
 // its turns are what the lanes compete for.
+part waiting
+
 import ./events { Event }
 import ./messages { Consumer, Message }
-import ./orders { Orders }
+import ./orders { Orders, is_predecessor_done }
 import ./share { Share, SharePercent }
 
 data Request { consumer: Consumer, event: Event }
@@ -17,6 +19,10 @@ pub type Store {
 }
   claim every request in @live_queue { request.consumer is :live }
   claim every request in @catch_up_queue { request.consumer is :worker(_) }
+
+  // A request's turn is never spent on refusing it.
+  claim every request in @live_queue { is_predecessor_done(@orders.effects, request.event) }
+  claim every request in @catch_up_queue { is_predecessor_done(@orders.effects, request.event) }
 
   // Only a turn moves the share's counts, and nothing changes its percentage.
   claim every method except [take_turn] { @share == old @share }
@@ -35,6 +41,10 @@ pub fn Store.verdict(self, consumer: Consumer, event: Event) -> Message {
 
 // Queues an event that's next in its order. Any other is answered at once.
 pub fn Store.submit(edit self, consumer: Consumer, event: Event) -> Message? {
+  claim if (old @orders).status(event) is :ready {
+    (if consumer is :live { @live_queue } else { @catch_up_queue }).has(Request { consumer, event })
+  }
+
   if @orders.status(event) is not :ready { return @verdict(consumer, event) }
 
   edit queue = if consumer is :live { @live_queue } else { @catch_up_queue }

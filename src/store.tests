@@ -41,3 +41,27 @@ test "catch-up work keeps its share though the store crashes after every turn" {
   expect store.take_turn() is none
   expect store.orders.effects.count(event => event.order >= 1000) == 10
 }
+
+test "each side's requests are served oldest first, and asking again keeps a request's place" {
+  var store = Store.new(50)
+  for order in [0, 1, 2, 0] { _ = store.submit(:worker(order), first_of(order)) }
+  for order in [10, 11, 12, 10] { _ = store.submit(:live, first_of(order)) }
+  while store.take_turn() is not none {}
+
+  expect store.orders.effects.map(event => event.order) == [10, 0, 11, 1, 12, 2]
+}
+
+test "a worker's request gets its turn, though another worker and the live lane flood the store" {
+  var store = Store.new(10)
+  for order in 0..3 { _ = store.submit(:worker(order), first_of(order)) }
+
+  var flood = List<Step>()
+  for turn in 0..30 {
+    flood.push(:submit(:live, first_of(100 + turn)))
+    flood.push(:submit(:worker(0), first_of(200 + turn)))
+    flood.push(:turn)
+  }
+
+  serve_catch_up_request(edit store, 2, flood)
+  expect store.orders.effects.last() == first_of(2)
+}

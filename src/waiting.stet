@@ -1,0 +1,62 @@
+// Why no request waits for ever at the store. The share is for catch-up work as a whole, and this
+// carries it on to each request. Only proofs and tests call these functions.
+part of store
+
+// What may happen at a store that doesn't crash.
+pub type Step = turn | submit(Consumer, Event)
+
+fn take_step(edit store: Store, step: Step) {
+  match step {
+    :turn => _ = store.take_turn()
+    :submit(consumer, event) => _ = store.submit(consumer, event)
+  }
+}
+
+// A worker's request that's nth in the queue takes effect within n * 100 / share turns, whatever
+// else is submitted meanwhile.
+pub fn serve_catch_up_request(edit store: Store, at: Size, steps: [Step]) {
+  require at < store.catch_up_queue.size
+  claim if steps.count_of(:turn) * store.share.percent >= (at + 1) * 100 {
+    store.orders.effects.has((old store.catch_up_queue)[at].event)
+  }
+
+  spec event = store.catch_up_queue[at].event
+  spec percent = store.share.percent
+  spec var ahead: Int = at
+  for taken, step in steps {
+    // Each turn either moves the request up or adds to the credit, and so brings it nearer.
+    invariant store.share.percent == percent
+    invariant store.orders.effects.has(event)
+      or (0 <= ahead < store.catch_up_queue.size
+        and store.catch_up_queue[ahead].event == event
+        and ahead * 100 - store.share.credit <= at * 100 - steps[..taken].count_of(:turn) * percent)
+
+    spec size_before = store.catch_up_queue.size
+    take_step(edit store, step)
+    spec ahead -= max(size_before - store.catch_up_queue.size, 0)
+  }
+}
+
+// The same holds for the live lane, with the rest of the turns.
+pub fn serve_live_request(edit store: Store, at: Size, steps: [Step]) {
+  require at < store.live_queue.size
+  claim if steps.count_of(:turn) * (100 - store.share.percent) >= (at + 1) * 100 {
+    store.orders.effects.has((old store.live_queue)[at].event)
+  }
+
+  spec event = store.live_queue[at].event
+  spec percent = store.share.percent
+  spec var ahead: Int = at
+  for taken, step in steps {
+    invariant store.share.percent == percent
+    invariant store.orders.effects.has(event)
+      or (0 <= ahead < store.live_queue.size
+        and store.live_queue[ahead].event == event
+        and ahead * 100 + store.share.credit
+          < (at + 1) * 100 - steps[..taken].count_of(:turn) * (100 - percent))
+
+    spec size_before = store.live_queue.size
+    take_step(edit store, step)
+    spec ahead -= max(size_before - store.live_queue.size, 0)
+  }
+}
