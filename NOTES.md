@@ -8,11 +8,13 @@
 ## Rules that must always hold
 1. Each of an order's events takes effect once, and in sequence, whichever lanes carry it.
 2. The live lane handles an event only when its predecessor is done.
-3. Catch-up work that is waiting gets its guaranteed share, and the live lane gets the rest.
+3. Catch-up work that is waiting gets its guaranteed share, and the live lane gets the rest. On
+   each side, requests take their turns oldest first.
 4. A lane closes only when its backlog is done and nothing is parked for it.
 5. No event is lost, whatever crashes, and whichever messages are lost, late or repeated.
 6. A new order is never parked behind the backlog.
 7. Once the faults stop, every event takes effect and the lanes rejoin.
+8. Only logged events take effect.
 
 ## Other rules
 - An order is old if its first event is before the cut, and all of its events then count as old,

@@ -70,6 +70,7 @@ These hold for any log and any order of steps, whatever crashes, and whichever m
 late or repeated. [safety.stet](src/safety.stet) has the argument.
 
 - An order's events take effect in sequence from 1, none twice, and no effect is taken back.
+- Only events that are in the log take effect ([provenance.stet](src/provenance.stet)).
 - The live lane asks the store to apply an event only when its predecessor has taken effect.
 - An event is parked only for its order's lane, and only while that lane is open.
 - When a lane is closed, all of its backlog and all that was parked for it have taken effect. Its
@@ -85,8 +86,8 @@ late or repeated. [safety.stet](src/safety.stet) has the argument.
 ## What's only tested
 
 - That a run finishes: the lanes do drain and rejoin, and no node panics.
-- That a new order is never parked, that a worker never submits an event early (the store would
-  refuse it), and that only logged events take effect.
+- That a new order is never parked, and that a worker never submits an event early (the store would
+  refuse it).
 - That workers keep the store's queue supplied, so that their share of turns is a share of effects.
 - The made-up sale, the simulated network and every figure in the report.
 

@@ -5,6 +5,7 @@ import ./live { Live }
 import ./log { LaneCount, LaneNumber, Position, read_batch }
 import ./messages { Consumer, Node }
 import ./network { MessageId, Network }
+import ./provenance { lanes_quote_log, message_quotes_log, worker_quotes_log }
 import ./safety {
   Facts, are_lanes_sound, closed_lanes_left_nothing, is_live_sound, is_true, is_worker_sound,
 }
@@ -29,10 +30,22 @@ pub type Cluster {
     worker.lane == lane and is_worker_sound(worker, facts(@log, @store, @live))
   }
 
+  // Every event that a node or a message holds came from the log. See provenance.stet.
+  claim every _, message in @network.in_flight {
+    message_quotes_log(message, facts(@log, @store, @live))
+  }
+  claim @store.holds_only(@log)
+  claim @live.window.quotes(@log)
+  claim lanes_quote_log(facts(@log, @store, @live))
+  claim every worker in @workers { worker_quotes_log(worker, facts(@log, @store, @live)) }
+
   // No step takes an effect back, not even a crash.
   claim every method {
     (old @store.orders.effects).is_prefix_of(@store.orders.effects)
   }
+
+  // Nothing but an arrival changes the log, and that only adds to it.
+  claim every method except [append] { @log == old @log }
 
   // Only a turn moves the share's counts.
   claim every method except [take_turn] { @store.share == old @store.share }
@@ -47,7 +60,11 @@ pub fn Cluster.new(share: SharePercent) -> Cluster {
   Cluster { store: Store.new(share) }
 }
 
-pub fn Cluster.append(edit self, event: Event) { @log.push(event) }
+pub fn Cluster.append(edit self, event: Event) {
+  claim @log == old @log + [event]
+
+  @log.push(event)
+}
 
 // Tells the live lane to cut the log. If that leaves a backlog, it starts a worker for each lane.
 pub fn Cluster.split(edit self, cut: Position, lane_count: LaneCount) {
@@ -127,6 +144,10 @@ pub fn Cluster.is_caught_up(self) -> Bool {
   }
 
   @live.window.checkpoint() == @log.size and @workers.all(worker => worker.stage is :retired)
+}
+
+pub proof fn only_logged_events_take_effect(cluster: Cluster) {
+  claim every event in cluster.store.orders.effects { cluster.log.has(event) }
 }
 
 pub proof fn live_lane_waits_for_predecessors(cluster: Cluster) {

@@ -49,6 +49,12 @@ pub fn Live.wake(edit self, now: Duration) -> List<Message> {
     }
   }
 
+  claim every request in result {
+    if request is :apply(_, event) {
+      any slot in old @window.slots { slot.entry.event == event }
+    }
+  }
+
   claim @backlog == old @backlog and @lanes == old @lanes
   claim @window.is_same_but_for_timers(old @window)
 

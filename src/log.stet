@@ -43,8 +43,18 @@ pub spec fn is_complete(batch: Batch, events: [Event], assignment: Assignment?) 
   }
 }
 
+pub spec fn Entry.is_in(self, events: [Event]) -> Bool {
+  @position < events.size and events[@position] == @event
+}
+
+// The batch makes nothing up.
+pub spec fn is_excerpt(batch: Batch, events: [Event]) -> Bool {
+  every entry in batch.entries { entry.is_in(events) }
+}
+
 pub fn read_batch(events: [Event], fetch: Fetch) -> Batch {
   claim is_complete(result, events, fetch.assignment)
+  claim is_excerpt(result, events)
 
   end = if fetch.assignment is some(part) {
     min(part.backlog.cut, events.size)

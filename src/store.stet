@@ -30,6 +30,13 @@ pub type Store {
 
 pub fn Store.new(percent: SharePercent) -> Store { Store { share: Share.new(percent) } }
 
+// Every event that has taken effect, or is queued to, is one of these.
+pub spec fn Store.holds_only(self, events: [Event]) -> Bool {
+  (every event in @orders.effects { events.has(event) })
+    and (every request in @live_queue { events.has(request.event) })
+    and every request in @catch_up_queue { events.has(request.event) }
+}
+
 pub fn Store.live_waits(self) -> Bool { not @live_queue.is_empty() }
 
 pub fn Store.catch_up_waits(self) -> Bool { not @catch_up_queue.is_empty() }

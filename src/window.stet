@@ -33,6 +33,11 @@ pub spec fn Window.owes(self, position: Int, event: Event) -> Bool {
   }
 }
 
+// All that's in hand was read from these events.
+pub spec fn Window.quotes(self, events: [Event]) -> Bool {
+  every slot in @slots { slot.entry.is_in(events) }
+}
+
 // Everything before this position is settled. It's all that a consumer saves of its window, so
 // after a crash it sees some settled events again.
 pub fn Window.checkpoint(self) -> Position {
@@ -57,7 +62,10 @@ pub fn Window.due_fetch(edit self, now: Duration) -> Fetch? {
 pub fn Window.accept(edit self, batch: Batch, now: Duration) {
   claim @next == if batch.from == old @next { batch.next } else { old @next }
   claim every slot in old @slots { @slots.has(slot) }
-  claim every slot in @slots { (old @slots).has(slot) or not slot.is_cleared }
+  claim every slot in @slots {
+    (old @slots).has(slot) or (not slot.is_cleared and batch.entries.has(slot.entry))
+  }
+
   claim if batch.from == old @next {
     every entry in batch.entries { @owes(entry.position, entry.event) }
   }

@@ -3,6 +3,7 @@
 import ./events { Event, Status }
 import ./log { Assignment, Batch, Fetch, LaneNumber }
 import ./messages { Message, Report }
+import ./provenance { lanes_quote_log, message_quotes_log, worker_quotes_log }
 import ./safety { Facts, are_lanes_sound, is_true, is_worker_sound }
 import ./window { Window, retry_interval }
 
@@ -28,6 +29,13 @@ pub fn Worker.wake(edit self, now: Duration) -> List<Message> {
   claim every facts: Facts {
     if are_lanes_sound(facts) and is_worker_sound(old self, facts) {
       is_worker_sound(self, facts) and every request in result { is_true(request, facts) }
+    }
+  }
+
+  claim every facts: Facts {
+    if @lane < facts.lanes.size and lanes_quote_log(facts) and worker_quotes_log(old self, facts) {
+      worker_quotes_log(self, facts)
+        and every request in result { message_quotes_log(request, facts) }
     }
   }
 
