@@ -1,10 +1,11 @@
 // All of the nodes, and the network between them. Each method is one thing that can happen next,
 // and they can be called in any order. Nodes learn about each other only from messages.
-import ./events { Event }
+import ./events { Event, OrderId }
 import ./live { Live }
-import ./log { LaneCount, LaneNumber, Position, read_batch }
+import ./log { LaneCount, LaneNumber, Position, is_in_sequence, read_batch }
 import ./messages { Consumer, Node }
 import ./network { MessageId, Network }
+import ./parking { are_parked_orders_old, oldest_is_safe_to_check, spares_new_orders }
 import ./provenance { lanes_quote_log, message_quotes_log, worker_quotes_log }
 import ./safety {
   Facts, are_lanes_sound, closed_lanes_left_nothing, is_live_sound, is_true, is_worker_sound,
@@ -38,6 +39,14 @@ pub type Cluster {
   claim @live.window.quotes(@log)
   claim lanes_quote_log(facts(@log, @store, @live))
   claim every worker in @workers { worker_quotes_log(worker, facts(@log, @store, @live)) }
+
+  // Only an order with a backlog is parked. See parking.stet.
+  claim if is_in_sequence(@log) {
+    every _, message in @network.in_flight {
+      spares_new_orders(message, facts(@log, @store, @live))
+    }
+  }
+  claim if is_in_sequence(@log) { are_parked_orders_old(facts(@log, @store, @live)) }
 
   // No step takes an effect back, not even a crash.
   claim every method {
@@ -77,6 +86,7 @@ pub fn Cluster.split(edit self, cut: Position, lane_count: LaneCount) {
 
 // Lets a consumer send whatever is due.
 pub fn Cluster.wake(edit self, consumer: Consumer, now: Duration) {
+  proof oldest_is_safe_to_check(@live.window, facts(@log, @store, @live))
   match consumer {
     :live => @network.send_all(@live.wake(now))
     :worker(lane) => @network.send_all(@workers[lane].wake(now))
@@ -155,6 +165,18 @@ pub proof fn live_lane_waits_for_predecessors(cluster: Cluster) {
     if message is :apply(:live, event) and event.number > 1 {
       cluster.store.orders.effects.has(Event { ..event, number: event.number - 1 })
     }
+  }
+}
+
+// An order is new if none of its events is before the cut.
+pub proof fn new_order_is_never_parked(cluster: Cluster, order: OrderId) {
+  require is_in_sequence(cluster.log)
+  require if cluster.live.backlog is some(backlog) {
+    every event in cluster.log[..backlog.cut] { event.order != order }
+  }
+
+  claim every lane in cluster.live.lanes {
+    every event in lane.parked { event.order != order }
   }
 }
 

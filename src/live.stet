@@ -50,9 +50,7 @@ pub fn Live.wake(edit self, now: Duration) -> List<Message> {
   }
 
   claim every request in result {
-    if request is :apply(_, event) {
-      any slot in old @window.slots { slot.entry.event == event }
-    }
+    if request is :apply(_, event) | :check(event) { (old @window).is_working_on(event) }
   }
 
   claim @backlog == old @backlog and @lanes == old @lanes

@@ -4,6 +4,15 @@ import ./events { Event, OrderId }
 
 pub type Position = Size
 
+// Each event comes somewhere after its predecessor.
+pub spec fn is_in_sequence(log: [Event]) -> Bool {
+  every position, event in log {
+    event.number == 1 or any at, earlier in log {
+      at < position and earlier.order == event.order and earlier.number == event.number - 1
+    }
+  }
+}
+
 pub data Entry { position: Position, event: Event }
 
 // Catch-up lanes are numbered from 0, and each has one worker.
@@ -47,9 +56,13 @@ pub spec fn Entry.is_in(self, events: [Event]) -> Bool {
   @position < events.size and events[@position] == @event
 }
 
-// The batch makes nothing up.
+// The batch makes nothing up, and is in the order of the events.
 pub spec fn is_excerpt(batch: Batch, events: [Event]) -> Bool {
-  every entry in batch.entries { entry.is_in(events) }
+  batch.from <= batch.next and every at, entry in batch.entries {
+    entry.is_in(events)
+      and batch.from <= entry.position < batch.next
+      and every earlier in 0..at { batch.entries[earlier].position < entry.position }
+  }
 }
 
 pub fn read_batch(events: [Event], fetch: Fetch) -> Batch {

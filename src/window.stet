@@ -33,9 +33,24 @@ pub spec fn Window.owes(self, position: Int, event: Event) -> Bool {
   }
 }
 
-// All that's in hand was read from these events.
+// All that's in hand was read from these events, and is in their order.
 pub spec fn Window.quotes(self, events: [Event]) -> Bool {
-  every slot in @slots { slot.entry.is_in(events) }
+  every at, slot in @slots {
+    slot.entry.is_in(events)
+      and slot.entry.position < @next
+      and every earlier in 0..at { @slots[earlier].entry.position < slot.entry.position }
+  }
+}
+
+pub spec fn Window.is_oldest_of_order(self, at: Int) -> Bool {
+  0 <= at < @slots.size and every earlier in 0..at {
+    @slots[earlier].entry.event.order != @slots[at].entry.event.order
+  }
+}
+
+// The event is the oldest that's in hand of its order.
+pub spec fn Window.is_working_on(self, event: Event) -> Bool {
+  any at, slot in @slots { slot.entry.event == event and @is_oldest_of_order(at) }
 }
 
 // Everything before this position is settled. It's all that a consumer saves of its window, so
@@ -62,9 +77,13 @@ pub fn Window.due_fetch(edit self, now: Duration) -> Fetch? {
 pub fn Window.accept(edit self, batch: Batch, now: Duration) {
   claim @next == if batch.from == old @next { batch.next } else { old @next }
   claim every slot in old @slots { @slots.has(slot) }
-  claim every slot in @slots {
-    (old @slots).has(slot) or (not slot.is_cleared and batch.entries.has(slot.entry))
-  }
+  claim every slot in @slots { (old @slots).has(slot) or not slot.is_cleared }
+  claim @slots
+    == if batch.from == old @next {
+      old @slots + batch.entries.map(entry => Slot { entry })
+    } else {
+      old @slots
+    }
 
   claim if batch.from == old @next {
     every entry in batch.entries { @owes(entry.position, entry.event) }
@@ -102,6 +121,7 @@ pub fn Window.due_slots(edit self, now: Duration) -> List<Slot> {
     any held in old @slots { is_same_but_for_timer(slot, held) }
   }
 
+  claim every slot in result { (old self).is_working_on(slot.entry.event) }
   claim @slots.size == old @slots.size and @next == old @next
   claim every at, slot in @slots { is_same_but_for_timer(slot, (old @slots)[at]) }
 

@@ -39,6 +39,7 @@ pub fn Worker.wake(edit self, now: Duration) -> List<Message> {
     }
   }
 
+  claim every request in result { request is not (:check(_) | :verdict(_, _, _)) }
   claim @lane == old @lane
 
   if @stage is :backlog(assignment) and @window.checkpoint() >= assignment.backlog.cut {
