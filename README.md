@@ -74,7 +74,7 @@ late or repeated. [safety.stet](src/safety.stet) has the argument.
 - The live lane asks the store to apply an event only when its predecessor has taken effect.
 - An event is parked only for its order's lane, and only while that lane is open.
 - A new order is never parked, if the log first holds each order's events in sequence
-  ([parking.stet](src/parking.stet)).
+  ([parking.stet](src/parking.stet)). The log of every sale that the command makes up does.
 - When a lane is closed, all of its backlog and all that was parked for it have taken effect. Its
   worker doesn't retire before then.
 - No event is lost: once the live lane has reached the end of the log and the workers have retired,

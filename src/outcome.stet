@@ -3,7 +3,7 @@ import random { Rng }
 import ./delays { Delays }
 import ./events { Event }
 import ./log { Backlog, Position }
-import ./sale { Arrival }
+import ./sale { Arrival, arrive_in_sequence }
 import ./share { Share }
 import ./simulation { FaultCounts, Setup, Simulation }
 import ./timeline { Interval, Snapshot, Timeline }
@@ -25,6 +25,8 @@ pub fn simulate_sale(
   interval: Interval,
   take rng: Rng,
 ) -> Outcome {
+  proved require arrive_in_sequence(arrivals)
+
   var simulation = Simulation.new(arrivals, setup, rng)
   var effect_times = Map<Event, Duration>()
   var timeline = Timeline.new(arrivals, interval)

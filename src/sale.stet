@@ -24,16 +24,35 @@ pub data Sale {
 
 pub data Arrival { at: Duration, event: Event }
 
+spec fn is_predecessor(earlier: Arrival, later: Arrival) -> Bool {
+  earlier.event.order == later.event.order
+    and earlier.event.number == later.event.number - 1
+    and earlier.at <= later.at
+}
+
+// Each event is listed somewhere after its predecessor, and arrives no sooner.
+pub spec fn arrive_in_sequence(arrivals: [Arrival]) -> Bool {
+  every position, arrival in arrivals {
+    arrival.event.number == 1
+      or any at, earlier in arrivals { at < position and is_predecessor(earlier, arrival) }
+  }
+}
+
 pub fn random_duration(edit rng: Rng, shortest: Span, longest: Span) -> Duration {
   require shortest <= longest
+  claim shortest <= result <= longest
 
   rng.between(shortest.micros(), longest.micros()) * 1us
 }
 
 // Returns what the log will hold, and when each event reaches it.
 pub fn Sale.arrivals(self, edit rng: Rng) -> List<Arrival> {
+  claim arrive_in_sequence(result)
+
   var arrivals = List<Arrival>()
   for order in 0..@rush_orders + @calm_orders {
+    invariant arrive_in_sequence(arrivals)
+
     placed_at = if order < @rush_orders {
       random_duration(edit rng, 0s, @rush)
     } else {
@@ -44,8 +63,19 @@ pub fn Sale.arrivals(self, edit rng: Rng) -> List<Arrival> {
   }
 
   // The sort is stable, so an order's events stay in sequence even if their times are equal.
+  spec unsorted = arrivals
   arrivals.sort_by_int(arrival => arrival.at.micros())
+  proof sorting_keeps_sequence(arrivals, unsorted)
   arrivals
+}
+
+spec fn is_sooner(a: Arrival, b: Arrival) -> Bool { a.at.micros() < b.at.micros() }
+
+proof fn sorting_keeps_sequence(sorted: [Arrival], unsorted: [Arrival]) {
+  require arrive_in_sequence(unsorted)
+  require sorted.sorted((a, b) => is_sooner(a, b)),
+    keeps_ties(sorted, unsorted, (a, b) => is_sooner(a, b))
+  claim arrive_in_sequence(sorted)
 }
 
 fn Sale.add_order(
@@ -55,8 +85,15 @@ fn Sale.add_order(
   placed_at: Duration,
   edit rng: Rng,
 ) {
+  claim if arrive_in_sequence(old arrivals) { arrive_in_sequence(arrivals) }
+
   var at = placed_at
   for number in 1..=@events_per_order {
+    invariant if arrive_in_sequence(old arrivals) { arrive_in_sequence(arrivals) }
+    invariant number == 1 or any earlier in arrivals {
+      earlier.event.order == order and earlier.event.number == number - 1 and earlier.at <= at
+    }
+
     event = Event { order, number }
     arrivals.push(Arrival { at, event })
     if rng.below(100) < @repeat_percent {

@@ -3,10 +3,10 @@
 import random { Rng }
 import ./cluster { Cluster }
 import ./events { Event }
-import ./log { LaneCount, Position }
+import ./log { LaneCount, Position, is_in_sequence }
 import ./messages { Consumer, Node }
 import ./network { MessageId }
-import ./sale { Arrival, Percent, random_duration }
+import ./sale { Arrival, Percent, arrive_in_sequence, random_duration }
 import ./share { SharePercent }
 
 const shortest_delay = 20ms
@@ -64,8 +64,17 @@ pub type Simulation {
   crash_points: List<Size>,
   down_until: Map<Node, Duration> = Map(),
 }
+  // The log holds the arrivals so far, and nothing else.
+  claim @cluster.log.size <= @arrivals.size
+  claim every position, event in @cluster.log { @arrivals[position].event == event }
+
+  // So it's in sequence, which some of Cluster's claims ask for.
+  claim arrive_in_sequence(@arrivals)
+  claim is_in_sequence(@cluster.log)
 
 pub fn Simulation.new(arrivals: [Arrival], setup: Setup, take rng: Rng) -> Simulation {
+  proved require arrive_in_sequence(arrivals)
+
   event_count = Set.of(arrivals.map(arrival => arrival.event)).size
   var crash_points = List<Size>()
   if event_count > 0 {
@@ -86,6 +95,10 @@ pub fn Simulation.new(arrivals: [Arrival], setup: Setup, take rng: Rng) -> Simul
 }
 
 pub fn Simulation.is_over(self) -> Bool {
+  claim if result {
+    every arrival in @arrivals { @cluster.store.orders.effects.has(arrival.event) }
+  }
+
   @cluster.log.size == @arrivals.size and @cluster.is_caught_up()
 }
 
