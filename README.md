@@ -75,6 +75,8 @@ late or repeated. [safety.stet](src/safety.stet) has the argument.
 - An event is parked only for its order's lane, and only while that lane is open.
 - A new order is never parked, if the log first holds each order's events in sequence
   ([parking.stet](src/parking.stet)). The log of every sale that the command makes up does.
+- Given such a log, a worker too submits an event only when its predecessor has taken effect
+  ([readiness.stet](src/readiness.stet)).
 - When a lane is closed, all of its backlog and all that was parked for it have taken effect. Its
   worker doesn't retire before then.
 - No event is lost: once the live lane has reached the end of the log and the workers have retired,
@@ -88,9 +90,8 @@ late or repeated. [safety.stet](src/safety.stet) has the argument.
 ## What's only tested
 
 - That a run finishes: the lanes do drain and rejoin, and no node panics.
-- That a worker never submits an event early (the store would refuse it).
 - That workers keep the store's queue supplied, so that their share of turns is a share of effects.
 - The made-up sale, the simulated network and every figure in the report.
 
-An [adversary](src/adversary.tests) tries the first two on small clusters, delivering messages in
+An [adversary](src/adversary.tests) tries the first on small clusters, delivering messages in
 any order and crashing any node that has something to forget.

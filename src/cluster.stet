@@ -7,6 +7,10 @@ import ./messages { Consumer, Node }
 import ./network { MessageId, Network }
 import ./parking { are_parked_orders_old, oldest_is_safe_to_check, spares_new_orders }
 import ./provenance { lanes_quote_log, message_quotes_log, worker_quotes_log }
+import ./readiness {
+  holds_only_assigned, is_batch_assigned, is_done_before_backlog, is_parked_in_sequence, is_timely,
+  oldest_is_ready, oldest_may_be_parked,
+}
 import ./safety {
   Facts, are_lanes_sound, closed_lanes_left_nothing, is_live_sound, is_true, is_worker_sound,
 }
@@ -48,6 +52,17 @@ pub type Cluster {
   }
   claim if is_in_sequence(@log) { are_parked_orders_old(facts(@log, @store, @live)) }
 
+  // A worker comes to each event after its predecessor. See readiness.stet.
+  claim is_done_before_backlog(facts(@log, @store, @live))
+  claim every _, message in @network.in_flight {
+    is_batch_assigned(message, facts(@log, @store, @live))
+  }
+  claim every worker in @workers { holds_only_assigned(worker) }
+  claim if is_in_sequence(@log) { is_parked_in_sequence(facts(@log, @store, @live)) }
+  claim if is_in_sequence(@log) {
+    every _, message in @network.in_flight { is_timely(message, facts(@log, @store, @live)) }
+  }
+
   // No step takes an effect back, not even a crash.
   claim every method {
     (old @store.orders.effects).is_prefix_of(@store.orders.effects)
@@ -86,10 +101,17 @@ pub fn Cluster.split(edit self, cut: Position, lane_count: LaneCount) {
 
 // Lets a consumer send whatever is due.
 pub fn Cluster.wake(edit self, consumer: Consumer, now: Duration) {
-  proof oldest_is_safe_to_check(@live.window, facts(@log, @store, @live))
+  require if consumer is :worker(lane) { lane < @workers.size }
+
   match consumer {
-    :live => @network.send_all(@live.wake(now))
-    :worker(lane) => @network.send_all(@workers[lane].wake(now))
+    :live => {
+      proof oldest_is_safe_to_check(@live.window, facts(@log, @store, @live))
+      @network.send_all(@live.wake(now))
+    }
+    :worker(lane) => {
+      proof oldest_is_ready(@workers[lane], facts(@log, @store, @live))
+      @network.send_all(@workers[lane].wake(now))
+    }
   }
 }
 
@@ -107,7 +129,10 @@ pub fn Cluster.deliver(edit self, id: MessageId, now: Duration) {
     }
 
     :batch(:live, batch) => @live.on_batch(batch, now)
-    :verdict(:live, event, status) => @live.on_verdict(event, status)
+    :verdict(:live, event, status) => {
+      proof oldest_may_be_parked(@live.window, facts(@log, @store, @live), event)
+      @live.on_verdict(event, status)
+    }
     :join(lane) => if @live.on_join(lane) is some(answer) { @network.send(answer) }
     :report(lane, report) => @network.send(@live.on_report(lane, report))
 
@@ -163,6 +188,16 @@ pub proof fn only_logged_events_take_effect(cluster: Cluster) {
 pub proof fn live_lane_waits_for_predecessors(cluster: Cluster) {
   claim every _, message in cluster.network.in_flight {
     if message is :apply(:live, event) and event.number > 1 {
+      cluster.store.orders.effects.has(Event { ..event, number: event.number - 1 })
+    }
+  }
+}
+
+pub proof fn workers_wait_for_predecessors(cluster: Cluster) {
+  require is_in_sequence(cluster.log)
+
+  claim every _, message in cluster.network.in_flight {
+    if message is :apply(:worker(_), event) and event.number > 1 {
       cluster.store.orders.effects.has(Event { ..event, number: event.number - 1 })
     }
   }

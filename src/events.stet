@@ -7,6 +7,11 @@ pub type EventNumber = Int where it >= 1
 
 pub data Event { order: OrderId, number: EventNumber }
 
+// This is the event just before `later` in the same order.
+pub spec fn Event.precedes(self, later: Event) -> Bool {
+  @order == later.order and @number == later.number - 1
+}
+
 // Where an event stands in its order's sequence.
 pub type Status =
   | done   // It has taken effect.

@@ -7,9 +7,7 @@ pub type Position = Size
 // Each event comes somewhere after its predecessor.
 pub spec fn is_in_sequence(log: [Event]) -> Bool {
   every position, event in log {
-    event.number == 1 or any at, earlier in log {
-      at < position and earlier.order == event.order and earlier.number == event.number - 1
-    }
+    event.number == 1 or any at, earlier in log { at < position and earlier.precedes(event) }
   }
 }
 
@@ -43,6 +41,10 @@ fn is_wanted(assignment: Assignment?, event: Event) -> Bool {
   part.backlog.lane_of(event.order) == part.lane
 }
 
+pub spec fn is_assigned(entry: Entry, part: Assignment) -> Bool {
+  entry.position < part.backlog.cut and part.backlog.lane_of(entry.event.order) == part.lane
+}
+
 // The batch leaves out nothing that was asked for, and doesn't skip past the end of the events.
 pub spec fn is_complete(batch: Batch, events: [Event], assignment: Assignment?) -> Bool {
   batch.from <= batch.next <= max(batch.from, events.size) and every position, event in events {
@@ -68,6 +70,9 @@ pub spec fn is_excerpt(batch: Batch, events: [Event]) -> Bool {
 pub fn read_batch(events: [Event], fetch: Fetch) -> Batch {
   claim is_complete(result, events, fetch.assignment)
   claim is_excerpt(result, events)
+  claim if fetch.assignment is some(part) {
+    every entry in result.entries { is_assigned(entry, part) }
+  }
 
   end = if fetch.assignment is some(part) {
     min(part.backlog.cut, events.size)

@@ -25,9 +25,7 @@ pub data Sale {
 pub data Arrival { at: Duration, event: Event }
 
 spec fn is_predecessor(earlier: Arrival, later: Arrival) -> Bool {
-  earlier.event.order == later.event.order
-    and earlier.event.number == later.event.number - 1
-    and earlier.at <= later.at
+  earlier.event.precedes(later.event) and earlier.at <= later.at
 }
 
 // Each event is listed somewhere after its predecessor, and arrives no sooner.

@@ -4,6 +4,7 @@ import ./events { Event, Status }
 import ./log { Assignment, Batch, Fetch, LaneNumber }
 import ./messages { Message, Report }
 import ./provenance { lanes_quote_log, message_quotes_log, worker_quotes_log }
+import ./readiness { holds_only_assigned }
 import ./safety { Facts, are_lanes_sound, is_true, is_worker_sound }
 import ./window { Window, retry_interval }
 
@@ -39,7 +40,15 @@ pub fn Worker.wake(edit self, now: Duration) -> List<Message> {
     }
   }
 
-  claim every request in result { request is not (:check(_) | :verdict(_, _, _)) }
+  claim if holds_only_assigned(old self) { holds_only_assigned(self) }
+  claim every request in result {
+    match request {
+      :apply(_, event) => (old @window).is_working_on(event)
+      :join(_) | :fetch(_, _) | :report(_, _) => true
+      else => false
+    }
+  }
+
   claim @lane == old @lane
 
   if @stage is :backlog(assignment) and @window.checkpoint() >= assignment.backlog.cut {
