@@ -86,10 +86,11 @@ late or repeated. [safety.stet](src/safety.stet) has the argument.
 - No request is passed over. The store queues any event that's next in its order, and one that's nth
   in its side's queue takes effect within 100n/p turns, rounded up, where p is that side's
   percentage. That's unless the store crashes, which empties its queues.
+- No message makes a node panic, unless a counter overflows.
 
 ## What's only tested
 
-- That a run finishes: the lanes do drain and rejoin, and no node panics.
+- That a run finishes: the lanes do drain and rejoin, and the simulator doesn't panic.
 - That workers keep the store's queue supplied, so that their share of turns is a share of effects.
 - The made-up sale, the simulated network and every figure in the report.
 

@@ -1,5 +1,7 @@
 // All of the nodes, and the network between them. Each method is one thing that can happen next,
 // and they can be called in any order. Nodes learn about each other only from messages.
+must only panic explicitly
+
 import ./events { Event, OrderId }
 import ./live { Live }
 import ./log { LaneCount, LaneNumber, Position, is_in_sequence, read_batch }
@@ -62,6 +64,12 @@ pub type Cluster {
   claim if is_in_sequence(@log) {
     every _, message in @network.in_flight { is_timely(message, facts(@log, @store, @live)) }
   }
+
+  // No message is from or for a worker that doesn't exist.
+  claim every _, message in @network.in_flight {
+    if message.lane() is some(lane) { lane < @workers.size }
+  }
+  claim @store.serves_only_workers(@workers.size)
 
   // No step takes an effect back, not even a crash.
   claim every method {
@@ -149,10 +157,15 @@ pub fn Cluster.deliver(edit self, id: MessageId, now: Duration) {
 pub fn Cluster.lose(edit self, id: MessageId) { _ = @network.remove(id) }
 
 // Sends a second copy of a message, with an id of its own.
-pub fn Cluster.repeat(edit self, id: MessageId) { @network.send(@network.in_flight[id]) }
+pub fn Cluster.repeat(edit self, id: MessageId) {
+  require @network.in_flight.has(id)
+
+  @network.send(@network.in_flight[id])
+}
 
 // The node forgets all that it hadn't saved.
 pub fn Cluster.crash(edit self, node: Node) {
+  require if node is :consumer(:worker(lane)) { lane < @workers.size }
   claim match node {
     :log => @log == old @log
     :store => not @store.live_waits() and not @store.catch_up_waits()

@@ -1,5 +1,7 @@
 // The live consumer's saved record of one catch-up lane. Parking and closing are both decided on
 // that one node, so an event can't be on its way to a lane at the moment that the lane closes.
+must only panic explicitly
+
 import ./events { Event }
 
 pub type Lane {

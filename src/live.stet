@@ -1,5 +1,7 @@
 // The live lane's consumer. It asks the store where each event stands before it handles it, and
 // parks one whose order has unfinished history. It also makes the cut and closes catch-up lanes.
+must only panic explicitly
+
 import ./events { Event, Status }
 import ./lane { Lane }
 import ./log { Assignment, Backlog, Batch, LaneCount, LaneNumber, Position, read_batch }
@@ -94,6 +96,8 @@ pub fn Live.on_join(self, lane: LaneNumber) -> Message? {
 
 // Closes the lane if its worker has finished everything, and otherwise sends what it asked for.
 pub fn Live.on_report(edit self, lane: LaneNumber, report: Report) -> Message {
+  require lane < @lanes.size and report.finished_count <= @lanes[lane].parked.size
+
   @lanes[lane].on_report(report.finished_count)
   if @lanes[lane].is_closed { return :close(lane) }
   :parked(lane, read_batch(@lanes[lane].parked, report.fetch))

@@ -1,5 +1,7 @@
 // The event log, and the batches that consumers read it in. The log only grows, and it survives
 // crashes. It may hold an event twice, but it first holds each order's events in sequence.
+must only panic explicitly
+
 import ./events { Event, OrderId }
 
 pub type Position = Size

@@ -31,3 +31,16 @@ pub fn Message.recipient(self) -> Node {
     :parked(lane, _) | :close(lane) => :consumer(:worker(lane))
   }
 }
+
+// Returns the catch-up lane whose worker sends or receives the message, if there is one.
+pub spec fn Message.lane(self) -> LaneNumber? {
+  match self {
+    :fetch(consumer, _)
+      | :batch(consumer, _)
+      | :apply(consumer, _)
+      | :verdict(consumer, _, _) => if consumer is :worker(lane) { lane } else { none }
+    :check(_) => none
+    :assign(assignment) => assignment.lane
+    :join(lane) | :report(lane, _) | :parked(lane, _) | :close(lane) => lane
+  }
+}

@@ -1,5 +1,7 @@
 // The messages that are on their way. Whoever drives the cluster chooses when each one arrives, or
 // that it's lost or repeated.
+must only panic explicitly
+
 import ./messages { Message }
 
 pub type MessageId = Size

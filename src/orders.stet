@@ -1,4 +1,6 @@
 // The record of what has taken effect. Every lane's work ends here.
+must only panic explicitly
+
 import ./events { Event, OrderId, Status }
 
 pub type Orders {

@@ -1,4 +1,5 @@
 // Divides the order store's turns between the live lane and catch-up work.
+must only panic explicitly
 
 // Neither side can be shut out.
 pub type SharePercent = Int where 1 <= it <= 99

@@ -1,5 +1,7 @@
 // The order store: the one node where events take effect. It applies one event in each turn, and
 // its turns are what the lanes compete for.
+must only panic explicitly
+
 part waiting
 
 import ./events { Event }
@@ -35,6 +37,13 @@ pub spec fn Store.holds_only(self, events: [Event]) -> Bool {
   (every event in @orders.effects { events.has(event) })
     and (every request in @live_queue { events.has(request.event) })
     and every request in @catch_up_queue { events.has(request.event) }
+}
+
+// Every worker that has a request queued is one of the first `count`.
+pub spec fn Store.serves_only_workers(self, count: Int) -> Bool {
+  every request in @catch_up_queue {
+    if request.consumer is :worker(lane) { lane < count }
+  }
 }
 
 pub fn Store.live_waits(self) -> Bool { not @live_queue.is_empty() }

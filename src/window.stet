@@ -1,5 +1,7 @@
 // The entries that a consumer has in hand. It works on several orders at once, but on only the
 // oldest entry of each, so that an order's events are settled in sequence.
+must only panic explicitly
+
 import ./events { Event }
 import ./log { Batch, Entry, Fetch, Position }
 

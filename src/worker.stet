@@ -1,5 +1,7 @@
 // A catch-up lane's consumer. It works through its orders' backlog, and then through the events
 // that were parked for it. Each event's history comes before it there, so it never has to check.
+must only panic explicitly
+
 import ./events { Event, Status }
 import ./log { Assignment, Batch, Fetch, LaneNumber }
 import ./messages { Message, Report }
@@ -49,6 +51,7 @@ pub fn Worker.wake(edit self, now: Duration) -> List<Message> {
     }
   }
 
+  claim every request in result { request.lane() == @lane }
   claim @lane == old @lane
 
   if @stage is :backlog(assignment) and @window.checkpoint() >= assignment.backlog.cut {
