@@ -47,6 +47,31 @@ new orders, beside those of the same sale with no split.
 The default sale takes under two seconds. 16 million events take about a minute and 3 GB. A wrong
 option exits with 2.
 
+## When the share decides
+
+The share divides the store's turns only while both sides have a request queued there. So it
+decides who gets ahead only when the store is the bottleneck, and **a side gets its share of the
+effects only if it can send that many.** Often it can't:
+
+- A consumer has about 8 events in hand, so it manages about 30 a second on a perfect network, 20
+  with the default faults, and 5 if a tenth of messages are lost and a tenth are late. Catch-up work
+  needs enough workers to send its share of `--capacity`.
+- Once the live lane is at the head of the log, it needs only as many turns as events arrive. The
+  workers get the rest, however low their share is.
+
+After the default sale's rush, about 13 events arrive a second, and the store can take 50. One
+worker leaves it with room to spare. More can fill it, but the share makes little difference until
+it leaves the live lane less than those 13, at about 75%. Then new orders pay for the workers' gain.
+
+| `--workers` | `--share` | Backlog at 4:00:00 | New orders' median delay |
+|-:|-:|-:|-:|
+| 1 | 1 | 151,486 | 0.6s |
+| 1 | 99 | 150,767 | 0.8s |
+| 8 | 1 | 70,187 | 0.6s |
+| 8 | 50 | 69,046 | 0.6s |
+| 8 | 90 | 56,713 | 11m 17s |
+| 8 | 99 | 42,155 | 38m 24s |
+
 ## How it works
 
 There are four kinds of node, which share nothing but [messages](src/messages.stet).
@@ -91,7 +116,7 @@ late or repeated. [safety.stet](src/safety.stet) has the argument.
 ## What's only tested
 
 - That a run finishes: the lanes do drain and rejoin, and the simulator doesn't panic.
-- That workers keep the store's queue supplied, so that their share of turns is a share of effects.
+- That a share of turns is a share of effects, when there are [enough workers](#when-the-share-decides).
 - The made-up sale, the simulated network and every figure in the report.
 
 An [adversary](src/adversary.tests) tries the first on small clusters, delivering messages in

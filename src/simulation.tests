@@ -53,6 +53,46 @@ test "in a swamped store, catch-up work gets its share of the effects, and the l
   expect simulation.now >= 59.9s
 }
 
+// The command's defaults, but for its crashes.
+const usual_faults = Faults { loss_percent: 1, repeat_percent: 2, late_percent: 1 }
+
+// Returns the backlog's events among the first 2,000 effects, while both sides have plenty to do.
+fn backlog_effects(
+  capacity: Capacity,
+  share: SharePercent,
+  lane_count: LaneCount,
+  faults: Faults,
+) -> List<Event> {
+  arrivals = orders_at_once(6000)
+  plan = Plan { at: 0s, cut: 3000, lane_count }
+  var simulation = Simulation.new(arrivals, Setup { capacity, share, faults, plan }, random.new(1))
+  while simulation.cluster.store.orders.effects.size < 2000 { simulation.step() }
+
+  simulation.cluster.store.orders.effects.filter(event => event.order < 3000)
+}
+
+test "on a faulty network, enough workers still turn their share of turns into effects" {
+  (capacity, lane_count) = each((10, 3), (50, 8))
+  share = each(1, 25, 50, 75, 99)
+  count = backlog_effects(capacity, share, lane_count, usual_faults).size
+
+  // They get more when the live lane can't use the rest. It can when that's 5 events a second.
+  expect count >= 20 * (share - 1)
+  if capacity * (100 - share) <= 500 { expect is_about(share, count, 2000) }
+}
+
+test "the share decides nothing when the store has room for all that both sides can send" {
+  count = backlog_effects(1000, each(1, 99), 3, Faults {}).size
+  expect is_about(75, count, 2000)  // They're three of the four consumers.
+}
+
+test "in a swamped store, the workers get equal parts of catch-up work's share" {
+  effects = backlog_effects(10, 50, 4, each(Faults {}, usual_faults))
+  for lane in 0..4 {
+    expect is_about(25, effects.count(event => event.order % 4 == lane), effects.size)
+  }
+}
+
 test "a node that has crashed does nothing until it's back" {
   arrivals = [Arrival { at: 0s, event: Event { order: 0, number: 1 } }]
   setup = Setup { capacity: 10, share: 50, faults: Faults {}, plan: none }

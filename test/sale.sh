@@ -17,6 +17,22 @@ expect_line '^New orders, one lane +[0-9,]+ +3h '
 "$PROGRAM" > again
 cmp out again
 
+# README.md's account of when the share decides: hardly at all with one worker, but it does with 8.
+backlog_at_four() {
+  "$PROGRAM" --workers "$1" --share "$2" > out
+  awk '$1 == "4:00:00" { gsub(",", ""); print $(NF - 2) }' out
+}
+
+low=$(backlog_at_four 1 1)
+high=$(backlog_at_four 1 99)
+[ $((high * 100)) -gt $((low * 99)) ] && [ $((high * 100)) -lt $((low * 101)) ] ||
+  { echo "with one worker, the share took the backlog from $low to $high"; exit 1; }
+
+low=$(backlog_at_four 8 1)
+high=$(backlog_at_four 8 99)
+[ $((high * 3)) -lt $((low * 2)) ] ||
+  { echo "with 8 workers, the share only took the backlog from $low to $high"; exit 1; }
+
 # The most workers, on a bad network.
 "$PROGRAM" --workers 100 --loss 10 --repeats 100 --late 10 --crashes 2000 \
   --rush-orders 40000 --calm-orders 10000 > out
