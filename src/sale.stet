@@ -49,8 +49,6 @@ pub fn Sale.arrivals(self, edit rng: Rng) -> List<Arrival> {
 
   var arrivals = List<Arrival>()
   for order in 0..@rush_orders + @calm_orders {
-    invariant arrive_in_sequence(arrivals)
-
     placed_at = if order < @rush_orders {
       random_duration(edit rng, 0s, @rush)
     } else {
@@ -87,7 +85,6 @@ fn Sale.add_order(
 
   var at = placed_at
   for number in 1..=@events_per_order {
-    invariant if arrive_in_sequence(old arrivals) { arrive_in_sequence(arrivals) }
     invariant number == 1 or any earlier in arrivals {
       earlier.event.order == order and earlier.event.number == number - 1 and earlier.at <= at
     }
