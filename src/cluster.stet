@@ -140,9 +140,19 @@ pub fn Cluster.deliver(edit self, id: MessageId, now: Duration) {
     :verdict(:live, event, status) => {
       proof oldest_may_be_parked(@live.window, facts(@log, @store, @live), event)
       @live.on_verdict(event, status)
+
+      // Parking only adds to a lane, so what was true of it still is.
+      prove every _, other in @network.in_flight { is_true(other, facts(@log, @store, @live)) }
     }
     :join(lane) => if @live.on_join(lane) is some(answer) { @network.send(answer) }
-    :report(lane, report) => @network.send(@live.on_report(lane, report))
+    :report(lane, report) => {
+      answer = @live.on_report(lane, report)
+
+      // Taking the messages in flight apart from the answer keeps the proof quick.
+      prove is_true(answer, facts(@log, @store, @live))
+      prove every _, other in @network.in_flight { is_true(other, facts(@log, @store, @live)) }
+      @network.send(answer)
+    }
 
     :assign(assignment) => @workers[assignment.lane].on_assign(assignment)
     :batch(:worker(lane), batch) => @workers[lane].on_batch(batch, now)
