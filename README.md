@@ -92,32 +92,51 @@ them a clock and faults.
 ## What's proved
 
 These hold for any log and any order of steps, whatever crashes, and whichever messages are lost,
-late or repeated. [safety.stet](src/safety.stet) has the argument.
+late or repeated. [safety.stet](src/safety.stet) has the main argument.
 
 - An order's events take effect in sequence from 1, none twice, and no effect is taken back.
 - Only events that are in the log take effect ([provenance.stet](src/provenance.stet)).
 - The live lane asks the store to apply an event only when its predecessor has taken effect.
 - An event is parked only for its order's lane, and only while that lane is open.
-- A new order is never parked, if the log first holds each order's events in sequence
-  ([parking.stet](src/parking.stet)). The log of every sale that the command makes up does.
-- Given such a log, a worker too submits an event only when its predecessor has taken effect
-  ([readiness.stet](src/readiness.stet)).
 - When a lane is closed, all of its backlog and all that was parked for it have taken effect. Its
   worker doesn't retire before then.
 - No event is lost: once the live lane has reached the end of the log and the workers have retired,
-  every logged event has taken effect.
+  every logged event has taken effect. A simulation isn't over until that's so of the whole sale.
 - The store uses a turn whenever work is in its queues. Over any stretch of the turns that both
   sides have work queued for, each gets its share to within one turn.
-- No request is passed over. The store queues any event that's next in its order, and one that's nth
-  in its side's queue takes effect within 100n/p turns, rounded up, where p is that side's
-  percentage. That's unless the store crashes, which empties its queues.
+- No request is passed over ([waiting.stet](src/waiting.stet)). The store queues any submitted event
+  that's next in its order. One that's nth in its side's queue takes effect within 100n/p turns,
+  rounded up, where p is that side's percentage, unless the store crashes first.
+- A crash empties the store's queues, or takes a consumer back to its checkpoint, empty-handed.
 - No message makes a node panic, unless a counter overflows.
+
+Two more need a log that first holds each order's events in sequence. It's proved that the log of
+every sale that the command makes up does.
+
+- A new order is never parked ([parking.stet](src/parking.stet)).
+- A worker, too, submits an event only when its predecessor has taken effect
+  ([readiness.stet](src/readiness.stet)).
+
+The proofs stop in three places. They don't say that anything ever happens: that a request reaches
+the store, or is sent again after a crash, is only tested. They count turns and not seconds. And
+they take it that a node saves its state before it sends, since each step is atomic here.
 
 ## What's only tested
 
-- That a run finishes: the lanes do drain and rejoin, and the simulator doesn't panic.
-- That a share of turns is a share of effects, when there are [enough workers](#when-the-share-decides).
-- The made-up sale, the simulated network and every figure in the report.
+- **That a run finishes:** the lanes drain and rejoin, and the simulator doesn't panic. An
+  [adversary](src/adversary.tests) tries this on small clusters, delivering messages in any order
+  and crashing any node that has something to forget.
+- **That new orders are quick,** and not merely unparked, in the default sale and a small one.
+- **That a share of turns is a share of effects,** given [enough workers](#when-the-share-decides).
+  That's tried on stores of 10 and 50 events a second, with the default network faults and no
+  crashes. On the slower store, so is that the workers get equal parts of it.
+- **That the faults which are counted do happen.** Any kind of node may crash, and it then stays
+  down and does nothing. Messages are lost, late and repeated at the rates asked for.
+- **The report.** Its delays and timeline are compared with a plain observer's, and each figure is
+  checked to be printed in its own place.
+- **That each option is used,** and that the made-up sale has the sizes and times asked for.
 
-An [adversary](src/adversary.tests) tries the first on small clusters, delivering messages in
-any order and crashing any node that has something to forget.
+## What's checked at run time
+
+The simulator's own calls are guarded, and a wrong one panics: cutting past the log's end, waking or
+crashing a worker that doesn't exist, or moving a message that isn't in flight.
