@@ -256,3 +256,23 @@ test "messages are lost, repeated and late as often as was asked, and as was cou
   expect seen_late <= counts.late and 100 * seen_late >= 99 * counts.late
   expect delays.all(delay => delay <= 10.08s) and delays.any(delay => delay > 9.9s)
 }
+
+// Stops at the limit, so that a run that's far too long fails at once.
+fn Simulation.is_over_within(edit self, step_limit: Size) -> Bool {
+  for _ in 0..step_limit {
+    if @is_over() { break }
+    @step()
+  }
+
+  @is_over()
+}
+
+test "an order whose two events are a year apart takes few steps" {
+  arrivals = [
+    Arrival { at: 0s, event: Event { order: 0, number: 1 } },
+    Arrival { at: 8760h, event: Event { order: 0, number: 2 } },
+  ]
+  setup = Setup { capacity: 10, share: 50, faults: Faults {}, plan: none }
+  var simulation = Simulation.new(arrivals, setup, random.new(1))
+  expect simulation.is_over_within(1000)
+}
