@@ -1,6 +1,6 @@
 import ./audit { check_finished, check_safety }
 import ./messages { Message }
-import ./sale { Sale, logged_by }
+import ./sale { Sale, Span, logged_by }
 
 const tiny_sale = Sale {
   rush: 1s,
@@ -275,4 +275,23 @@ test "an order whose two events are a year apart takes few steps" {
   setup = Setup { capacity: 10, share: 50, faults: Faults {}, plan: none }
   var simulation = Simulation.new(arrivals, setup, random.new(1))
   expect simulation.is_over_within(1000)
+}
+
+// A run costs what its messages cost, and waiting for the next event sends none that matter.
+test "the steps that a run takes depend on its events, and not on how long the sale lasts" (
+  seed: Int,
+  rush: Span,
+  calm: Span,
+  longest_gap: Span,
+  split_at: Span,
+) {
+  set_time_limit(120s)
+  var rng = random.new(seed)
+  arrivals = Sale { ..tiny_sale, rush, calm, longest_gap }.arrivals(edit rng)
+  plan = Plan { at: split_at, cut: logged_by(arrivals, split_at), lane_count: rng.between(1, 4) }
+  setup = Setup { capacity: 10, share: 50, faults: Faults { ..usual_faults, crashes: 3 }, plan }
+
+  var simulation = Simulation.new(arrivals, setup, rng)
+  expect simulation.is_over_within(200 * arrivals.size)
+  check_finished(simulation.cluster)
 }
