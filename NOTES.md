@@ -35,6 +35,8 @@
   down for 1 to 30 seconds, and always comes back with what it had saved. A crash may hit a node
   that's already down, whose downtime then starts again. Events still reach the log while it's down.
   Messages to a node that's down vanish, and aren't counted as lost.
+- Once everything has caught up, the clock jumps to 30 seconds before the next event. The polls that
+  it skips aren't sent, so they add nothing to the fault counts. The timeline keeps its rows.
 - The timeline, the turns and the fault counts describe the run with the split.
 - The timeline has a row at each interval, two at the cut, and one when a lane closes. The live lag
   is the age of the live lane's oldest unsettled entry. The backlog counts each event once, until it

@@ -36,7 +36,7 @@ new orders, beside those of the same sale with no split.
     Old orders, split     411,276  1h 57m  2h 24m  2h 24m
     Old orders, one lane  411,276  2h 33m  4h 16m  4h 16m
 
-    Faults: 20 crashes, and 27,169 lost, 52,727 repeated and 26,834 late messages.
+    Faults: 20 crashes, and 27,134 lost, 52,669 repeated and 26,806 late messages.
 
 `--help` lists the options, and the same options always give the same run. Some to try:
 

@@ -93,7 +93,8 @@ fn open_lane_count(cluster: Cluster) -> Size {
 
 test "the timeline has the rows that a plain observer would take" {
   var rng = random.new(each(1..=3))
-  arrivals = swamped.arrivals(edit rng)
+  with_lulls = Sale { ..swamped, calm: 30m, calm_orders: 10 }
+  arrivals = each(swamped, with_lulls).arrivals(edit rng)
   cut = logged_by(arrivals, each(15s, 20s))
   outcome = simulate_sale(arrivals, cut, setup_for(cut), 3s, rng)
 
@@ -106,12 +107,19 @@ test "the timeline has the rows that a plain observer would take" {
     oldest = simulation.cluster.live.window.checkpoint()
     simulation.step()
 
+    // If the clock jumped over a row's time, nothing was waiting then.
     now = simulation.now
+    for row in earlier.seconds() / 3 + 1..=now.seconds() / 3 {
+      if row * 3s == now { continue }
+      expect were_open == 0 and oldest == logged_by(arrivals, now)
+      rows.push(Snapshot { at: row * 3s, live_lag: 0s })
+    }
+
     if not was_split and simulation.cluster.live.backlog is not none {
       rows.push(Snapshot { at: now, live_lag: now - arrivals[oldest].at })
     }
 
-    if now.seconds() / 3 > earlier.seconds() / 3
+    if (now > earlier and now == now.round_down(3s))
         or open_lane_count(simulation.cluster) != were_open {
       rows.push(plain_snapshot(simulation.cluster, arrivals, now))
     }
@@ -145,4 +153,13 @@ test "the delays and counts are those that a plain observer would measure" {
   expect outcome.backlog == simulation.cluster.live.backlog
   expect outcome.share == simulation.cluster.store.share
   expect outcome.fault_counts == simulation.fault_counts
+}
+
+test "a lull has a row at each interval, with nothing waiting" {
+  arrivals = [
+    Arrival { at: 0s, event: Event { order: 0, number: 1 } },
+    Arrival { at: 10h + 1m, event: Event { order: 0, number: 2 } },
+  ]
+  outcome = simulate_sale(arrivals, 1, setup_for(1), 1h, random.new(1))
+  expect outcome.snapshots == List.filled_by(11, hour => Snapshot { at: hour * 1h, live_lag: 0s })
 }

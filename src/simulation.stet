@@ -18,6 +18,10 @@ const longest_downtime = 30s
 // How often consumers look at their timers.
 const tick_interval = 100ms
 
+// How long before the end of a lull the ticks resume, so that the next event finds the live lane
+// polling the log as usual. That takes longer than a poll and its answer can both be held up for.
+const warm_up = 3 * longest_holdup
+
 // Events a second. The clock counts microseconds.
 pub type Capacity = Int where 1 <= it <= 1_000_000
 
@@ -148,7 +152,16 @@ fn Simulation.tick(edit self) {
     if @is_up(:consumer(consumer)) { @cluster.wake(consumer, @now) }
   }
 
-  @book(@now + tick_interval, :tick)
+  @book(@next_tick_at(), :tick)
+}
+
+// A cluster that has caught up stays so until the next event arrives, and only polls the log. So
+// the clock jumps over the lull.
+fn Simulation.next_tick_at(self) -> Duration {
+  usual = @now + tick_interval
+  arrival = @arrivals.get(@cluster.log.size) else return usual
+  if not @cluster.is_caught_up() { return usual }
+  max(usual, (arrival.at - warm_up).round_down(tick_interval))
 }
 
 fn Simulation.deliver(edit self, id: MessageId) {

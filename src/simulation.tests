@@ -292,6 +292,37 @@ test "the steps that a run takes depend on its events, and not on how long the s
   setup = Setup { capacity: 10, share: 50, faults: Faults { ..usual_faults, crashes: 3 }, plan }
 
   var simulation = Simulation.new(arrivals, setup, rng)
-  expect simulation.is_over_within(200 * arrivals.size)
+
+  // Warming up after a lull takes about 540 steps: 300 ticks, and 120 polls with their answers.
+  expect simulation.is_over_within(700 * arrivals.size)
   check_finished(simulation.cluster)
+}
+
+// Returns the total delay of 1,000 orders that come a minute apart.
+fn total_delay_after_lulls(faults: Faults, may_jump: Bool) -> Duration {
+  // The odd 13 ms keep the events out of step with the ticks.
+  arrivals = List.filled_by(1000, order => Arrival {
+    at: (1m + 13ms) * order,
+    event: Event { order, number: 1 },
+  })
+
+  setup = Setup { capacity: 10, share: 50, faults, plan: none }
+  var simulation = Simulation.new(arrivals, setup, random.new(1)), total = 0s
+  while simulation.cluster.store.orders.effects.size < arrivals.size {
+    // The clock can't jump to an event that it hasn't been shown.
+    if not may_jump {
+      simulation.arrivals = arrivals[..logged_by(arrivals, simulation.now + 1s)]
+    }
+
+    if simulation.step() is some(event) { total += simulation.now - arrivals[event.order].at }
+  }
+
+  total
+}
+
+test "an event after a lull waits as long as it would if the clock hadn't jumped" {
+  faults = each(Faults {}, Faults { late_percent: 100 })
+  jumping = total_delay_after_lulls(faults, true)
+  ticking = total_delay_after_lulls(faults, false)
+  expect ticking * 95 <= jumping * 100 <= ticking * 105
 }

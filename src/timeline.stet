@@ -31,6 +31,12 @@ pub fn Timeline.note_effect(edit self, event: Event) {
 
 // Takes a snapshot if another interval has passed, or a lane has opened or closed.
 pub fn Timeline.observe(edit self, cluster: Cluster, now: Duration) {
+  // The clock jumps over a lull, whose rows all show nothing waiting.
+  while @next_at < now and cluster.is_caught_up() {
+    @snapshots.push(Snapshot { at: @next_at, live_lag: 0s })
+    @next_at += @interval
+  }
+
   if @backlog_left is none and cluster.live.backlog is some(backlog) {
     skipped = cluster.log[backlog.start..backlog.cut]
     @backlog_left = Set.of(skipped.filter(event => cluster.store.orders.status(event) is not :done))

@@ -43,6 +43,11 @@ expect_line '^Faults: 2,000 crashes'
 "$PROGRAM" --rush 0s --gap 0s --split-at 0s --rush-orders 2000 --calm-orders 0 --events 100 > out
 expect_line '^2,000 orders: 200,000 events took effect'
 
+# The longest sale: an order whose events are spread over decades.
+"$PROGRAM" --rush-orders 1 --calm-orders 1 --calm 8760h --gap 8760h --events 100 --every 8760h > out
+expect_line '^2 orders: 200 events took effect'
+expect_line '^350400:00:00 +0\.0s +live +0 +0$'
+
 code=0
 "$PROGRAM" --cut 999999999 2> out || code=$?
 [ "$code" = 2 ]
