@@ -82,6 +82,9 @@ pub type Cluster {
   // Only a turn moves the share's counts.
   claim every method except [take_turn] { @store.share == old @store.share }
 
+  // Each of these three says what it does to the store, and nothing else touches its queues.
+  claim every method except [take_turn, deliver, crash] { identical(@store, old @store) }
+
 spec fn facts(log: [Event], store: Store, live: Live) -> Facts {
   Facts { log, effects: store.orders.effects, backlog: live.backlog, lanes: live.lanes }
 }
@@ -124,10 +127,19 @@ pub fn Cluster.wake(edit self, consumer: Consumer, now: Duration) {
 }
 
 pub fn Cluster.take_turn(edit self) {
+  claim identical(@store, (old @store).after(:turn))
+
   if @store.take_turn() is some(verdict) { @network.send(verdict) }
 }
 
 pub fn Cluster.deliver(edit self, id: MessageId, now: Duration) {
+  // A request is submitted in its sender's name, so it joins that side's queue.
+  claim if (old @network.in_flight).get(id) is some(:apply(consumer, event)) {
+    identical(@store, (old @store).after(:submit(consumer, event)))
+  } else {
+    identical(@store, old @store)
+  }
+
   message = @network.remove(id)
   match message {
     :fetch(consumer, fetch) => @network.send(:batch(consumer, read_batch(@log, fetch)))
@@ -176,6 +188,7 @@ pub fn Cluster.repeat(edit self, id: MessageId) {
 // The node forgets all that it hadn't saved.
 pub fn Cluster.crash(edit self, node: Node) {
   require if node is :consumer(:worker(lane)) { lane < @workers.size }
+  claim if node is not :store { identical(@store, old @store) }
   claim match node {
     :log => @log == old @log
     :store => not @store.live_waits() and not @store.catch_up_waits()

@@ -12,6 +12,13 @@ fn take_step(edit store: Store, step: Step) {
   }
 }
 
+// Cluster's claims use this to say that these steps, and crashes, are all that reach its store.
+pub spec fn Store.after(self, step: Step) -> Store {
+  var store = self
+  take_step(edit store, step)
+  store
+}
+
 // A worker's request that's nth in the queue takes effect within n * 100 / share turns, whatever
 // else is submitted meanwhile.
 pub fn serve_catch_up_request(edit store: Store, at: Size, steps: [Step]) {
