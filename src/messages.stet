@@ -1,5 +1,7 @@
 // What the nodes say to each other. Any message may be lost, late, overtaken or repeated, so
 // whoever asks keeps asking until it's answered, and every request is safe to repeat.
+must only panic explicitly
+
 import ./events { Event, Status }
 import ./log { Assignment, Batch, Fetch, LaneNumber }
 
