@@ -2,8 +2,21 @@
 
 ## Open questions
 - **What is catch-up work's share a share of?** The spec doesn't say. Here every lane needs the one
-  order store, which applies a fixed number of events a second, and the share is of its turns.
-- **Can the log be cut twice?** The spec describes one cut, so a run has at most one.
+  order store, which applies a fixed number of events a second, and the share is of the turns that
+  both sides want. So a busy worker can get less than its share of the store, as README.md shows.
+  Owing missed turns back would narrow that gap, but hold new orders up in bursts.
+- **Can the log be cut twice?** The spec describes one cut, so a run has at most one. If the live
+  lane is swamped again, new orders wait again: with `--split-at 30m`, for a median of 3 hours. The
+  alternative is to cut again whenever its lag passes a limit.
+- **Should old orders' delays leave out what took effect before the split?** They include it, which
+  is over 40% of the default sale's old events. Those wait the same with or without the split.
+- **Should a node be able to crash at any moment?** In the command it crashes only just after an
+  event takes effect, so never while all are idle. A crash of a node that's already down is counted
+  too, so 100 events can report a million crashes. The alternative is to spread them over time.
+- **Should consumers back off?** They ask again every second, even for a request that's queued. With
+  `--capacity 1 --workers 100`, that's 500 million messages for 640,000 events.
+- **Should a sale that won't fit in memory be refused?** The options allow 2 billion events, which
+  would need some 400 GB, and `--every 1s` over decades. The spec gives no limit, so none is set.
 
 ## Rules that must always hold
 1. Each of an order's events takes effect once, and in sequence, whichever lanes carry it.

@@ -44,7 +44,8 @@ new orders, beside those of the same sale with no split.
     tmp/main --cut 350000                     # leave some of the backlog to the live lane
     tmp/main --loss 5 --repeats 30 --crashes 500
 
-The default sale takes under two seconds. 16 million events take about a minute and 3 GB. A wrong
+The default sale takes under two seconds. 16 million events take about a minute and 3 GB. Every
+retry is simulated, so `--loss 95` takes two minutes, and `--capacity 1 --workers 100` four. A wrong
 option exits with 2.
 
 ## When the share decides
@@ -54,8 +55,13 @@ decides who gets ahead only when the store is the bottleneck, and **a side gets 
 effects only if it can send that many.** Often it can't:
 
 - A consumer has about 8 events in hand, so it manages about 30 a second on a perfect network, 20
-  with the default faults, and 5 if a tenth of messages are lost and a tenth are late. Catch-up work
-  needs enough workers to send its share of `--capacity`.
+  with the default faults, and 5 if a tenth of messages are lost and a tenth are late. It works on
+  one event of an order at a time, so it's slower when they come together: a worker manages about 7
+  a second with `--gap 0s --events 100`.
+- Catch-up work needs enough workers to send well over its share of `--capacity`, since the turns
+  that it misses while it waits for a message aren't owed back. With `--capacity 20 --share 75`, one
+  worker gets about 60% of the store. The report counts only the turns that both sides wanted, so
+  it still shows 75%.
 - Once the live lane is at the head of the log, it needs only as many turns as events arrive. The
   workers get the rest, however low their share is.
 
@@ -107,8 +113,10 @@ late or repeated. [safety.stet](src/safety.stet) has the main argument.
 - No request is passed over ([waiting.stet](src/waiting.stet)). The store queues any submitted event
   that's next in its order. One that's nth in its side's queue takes effect within 100n/p turns,
   rounded up, where p is that side's percentage, unless the store crashes first.
+- The store changes only by a turn, by a request in its sender's name, or by its own crash.
 - A crash empties the store's queues, or takes a consumer back to its checkpoint, empty-handed.
-- No message makes a node panic, unless a counter overflows.
+- No message makes a node's indexes, arithmetic or contracts fail, unless a counter overflows. The
+  nodes have no `panic` calls either, though no claim forbids adding one.
 
 Two more need a log that first holds each order's events in sequence. It's proved that the log of
 every sale that the command makes up does.
@@ -126,6 +134,7 @@ they take it that a node saves its state before it sends, since each step is ato
 - **That a run finishes:** the lanes drain and rejoin, and the simulator doesn't panic. An
   [adversary](src/adversary.tests) tries this on small clusters, delivering messages in any order
   and crashing any node that has something to forget.
+- **That jumping the clock over a lull** keeps a long sale quick, and doesn't skew its delays.
 - **That new orders are quick,** and not merely unparked, in the default sale and a small one.
 - **That a share of turns is a share of effects,** given [enough workers](#when-the-share-decides).
   That's tried on stores of 10 and 50 events a second, with the default network faults and no

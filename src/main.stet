@@ -22,7 +22,7 @@ data Options {
   split_at: Span = 3h,               // when to cut the log
   cut: Position?,                    // where to cut it, if not after its newest event
   workers: LaneCount = 3,            // catch-up lanes, with a worker for each
-  share: SharePercent = 50,          // percent of the store that catch-up work is guaranteed
+  share: SharePercent = 50,          // catch-up work's percent of the turns that both sides want
   loss: LossPercent = 1,             // percent of messages that are lost
   repeats: Percent = 2,              // percent of messages and of logged events that are repeated
   late: Percent = 1,                 // percent of messages that are held up for up to 10s
