@@ -74,6 +74,20 @@ test "a cut past the end of the log is refused" with scenarios {
   })
 }
 
+fn sale_refusal(event_count: Str) -> CommandResult {
+  CommandResult {
+    exit_code: 2,
+    stderr: "lanes: the sale has {event_count} events, and the limit is 20,000,000 (see --help)\n",
+  }
+}
+
+test "a sale with one event too many is refused, before its cut is looked at" with scenarios {
+  arguments = "--rush-orders 3333334 --calm-orders 3333333 --events 3 --repeats 0"
+  with_tool(() => {
+    expect run_command("{arguments} --cut 999999999") == sale_refusal("20,000,001")
+  })
+}
+
 test "options that could never finish are refused" with scenarios {
   arguments = each("--loss 100", "--capacity 0", "--workers 0", "--share 0")
   with_tool(() => {
