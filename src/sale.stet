@@ -9,6 +9,9 @@ pub type Percent = Int where 0 <= it <= 100
 pub type OrderCount = Int where 0 <= it <= 10_000_000
 pub type EventsPerOrder = Int where 1 <= it <= 100
 
+// A run holds all of a sale's events in memory.
+pub const max_events = 20_000_000
+
 // How long a shop may take to send an event again.
 const longest_resend = 10s
 
@@ -21,6 +24,9 @@ pub data Sale {
   longest_gap: Span,        // Between an order's events.
   repeat_percent: Percent,  // How many events are logged twice.
 }
+
+// Repeats don't count.
+pub fn Sale.event_count(self) -> Size { (@rush_orders + @calm_orders) * @events_per_order }
 
 pub data Arrival { at: Duration, event: Event }
 
@@ -45,10 +51,16 @@ pub fn random_duration(edit rng: Rng, shortest: Span, longest: Span) -> Duration
 
 // Returns what the log will hold, and when each event reaches it.
 pub fn Sale.arrivals(self, edit rng: Rng) -> List<Arrival> {
+  proved require @event_count() <= max_events
   claim arrive_in_sequence(result)
+
+  // Each event is logged once or twice, so the limit on events limits the log.
+  claim @event_count() <= result.size <= 2 * @event_count()
 
   var arrivals = List<Arrival>()
   for order in 0..@rush_orders + @calm_orders {
+    invariant order * @events_per_order <= arrivals.size <= 2 * order * @events_per_order
+
     placed_at = if order < @rush_orders {
       random_duration(edit rng, 0s, @rush)
     } else {
@@ -82,9 +94,11 @@ fn Sale.add_order(
   edit rng: Rng,
 ) {
   claim if arrive_in_sequence(old arrivals) { arrive_in_sequence(arrivals) }
+  claim @events_per_order <= arrivals.size - (old arrivals).size <= 2 * @events_per_order
 
   var at = placed_at
   for number in 1..=@events_per_order {
+    invariant number - 1 <= arrivals.size - (old arrivals).size <= 2 * (number - 1)
     invariant number == 1 or any earlier in arrivals {
       earlier.event.order == order and earlier.event.number == number - 1 and earlier.at <= at
     }
