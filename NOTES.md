@@ -15,8 +15,6 @@
   too, so 100 events can report a million crashes. The alternative is to spread them over time.
 - **Should consumers back off?** They ask again every second, even for a request that's queued. With
   `--capacity 1 --workers 100`, that's 500 million messages for 640,000 events.
-- **Should a sale that won't fit in memory be refused?** The options allow 2 billion events, which
-  would need some 400 GB, and `--every 1s` over decades. The spec gives no limit, so none is set.
 
 ## Rules that must always hold
 1. Each of an order's events takes effect once, and in sequence, whichever lanes carry it.
@@ -28,6 +26,8 @@
 6. A new order is never parked behind the backlog.
 7. Once the faults stop, every event takes effect and the lanes rejoin.
 8. Only logged events take effect.
+9. A sale past its limit is refused with a plain message, and none within it is refused for its
+   size.
 
 ## Other rules
 - An order is old if its first event is before the cut, and all of its events then count as old,
@@ -54,4 +54,5 @@
 - The timeline has a row at each interval, two at the cut, and one when a lane closes. The live lag
   is the age of the live lane's oldest unsettled entry. The backlog counts each event once, until it
   takes effect. A parked entry, even a repeat, counts until the live lane hears that it's done.
-- A sale has at most 10 million orders in each of its two parts, and 100 events in an order.
+- A sale has at most 10 million orders in each of its two parts, and 100 events in an order. One
+  with too many events in all is refused before `--cut` is looked at.

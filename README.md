@@ -48,6 +48,13 @@ The default sale takes under two seconds. 16 million events take about a minute 
 retry is simulated, so `--loss 95` takes two minutes, and `--capacity 1 --workers 100` four. A wrong
 option exits with 2.
 
+## Limits
+
+A run that's past a limit is refused with one line on standard error, and exits with 2.
+
+- A sale has at most **20,000,000 events**: `--rush-orders` plus `--calm-orders`, times `--events`.
+  Repeats don't count.
+
 ## When the share decides
 
 The share divides the store's turns only while both sides have a request queued there. So it

@@ -1,10 +1,11 @@
 // The command: simulates one sale twice, with the split and without it, and prints the delays.
 import cli
 import random
+import system { unquoted_line }
 import ./log { LaneCount, Position }
 import ./outcome { simulate_sale }
 import ./report
-import ./sale { EventsPerOrder, OrderCount, Percent, Sale, Span, logged_by }
+import ./sale { EventsPerOrder, OrderCount, Percent, Sale, Span, logged_by, max_events }
 import ./share { SharePercent }
 import ./simulation { Capacity, CrashCount, Faults, LossPercent, Plan, Setup }
 import ./timeline { Interval }
@@ -32,9 +33,13 @@ data Options {
 
 Options is cli.Cli
 
+type TooManyEvents { event_count: Size }
 type CutPastEnd { log_size: Size }
 
 fn run(options: Options) -> Text {
+  claim (fails TooManyEvents)
+    == ((options.rush_orders + options.calm_orders) * options.events > 20_000_000)
+
   sale = Sale {
     rush: options.rush,
     rush_orders: options.rush_orders,
@@ -44,6 +49,9 @@ fn run(options: Options) -> Text {
     longest_gap: options.gap,
     repeat_percent: options.repeats,
   }
+
+  event_count = sale.event_count()
+  if event_count > max_events { fail TooManyEvents { event_count } }
 
   var rng = random.new(options.seed)
   arrivals = sale.arrivals(edit rng)
@@ -70,9 +78,13 @@ fn run(options: Options) -> Text {
 fn main() -> u8 {
   options = cli.read<Options>("lanes") catch e { return cli.report(e) }
   text = run(options) catch e {
-    return cli.report(
-      cli.invalid("lanes", "--cut is past the log's end, which is {e.log_size} at --split-at")
-    )
+    message = match e {
+      TooManyEvents(large) => "the sale has {large.event_count.with_commas()} events, "
+        + "and the limit is {max_events.with_commas()}"
+      CutPastEnd(cut) => "--cut is past the log's end, which is {cut.log_size} at --split-at"
+    }
+
+    return cli.report(cli.invalid("lanes", unquoted_line(message)))
   }
 
   Console.print(text.trim_end())

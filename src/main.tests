@@ -84,7 +84,16 @@ fn sale_refusal(event_count: Str) -> CommandResult {
 test "a sale with one event too many is refused, before its cut is looked at" with scenarios {
   arguments = "--rush-orders 3333334 --calm-orders 3333333 --events 3 --repeats 0"
   with_tool(() => {
+    expect run_command(arguments) == sale_refusal("20,000,001")
     expect run_command("{arguments} --cut 999999999") == sale_refusal("20,000,001")
+  })
+}
+
+test "a sale that's far too large is refused at once" with scenarios {
+  with_tool(() => {
+    expect run_command("--rush-orders 10000000 --events 100") == sale_refusal("1,008,000,000")
+    expect run_command("--rush-orders 10000000 --calm-orders 10000000 --events 100")
+      == sale_refusal("2,000,000,000")
   })
 }
 

@@ -52,3 +52,9 @@ code=0
 "$PROGRAM" --cut 999999999 2> out || code=$?
 [ "$code" = 2 ]
 expect_line "past the log's end"
+
+# A sale of exactly 20,000,000 events gets as far as its cut, though repeats make its log longer.
+code=0
+"$PROGRAM" --rush-orders 150000 --calm-orders 50000 --events 100 --cut 999999999 2> out || code=$?
+[ "$code" = 2 ]
+expect_line "past the log's end"
