@@ -3,6 +3,9 @@ import ./cluster { Cluster }
 import ./events { Event }
 import ./sale { Arrival }
 
+// A run holds all of its timeline's rows in memory.
+pub const max_rows = 1_000_000
+
 pub type Interval = Duration where it >= 1s, "must be at least 1s"
 
 pub data Snapshot {
@@ -20,6 +23,7 @@ pub type Timeline {
   next_at: Duration = 0s,
   backlog_left: Set<Event>? = none,  // None until the cut.
 }
+  claim @snapshots.size <= max_rows
 
 pub fn Timeline.new(arrivals: [Arrival], interval: Interval) -> Timeline {
   Timeline { arrivals, interval }
