@@ -26,8 +26,8 @@
 6. A new order is never parked behind the backlog.
 7. Once the faults stop, every event takes effect and the lanes rejoin.
 8. Only logged events take effect.
-9. A sale past its limit is refused with a plain message, and none within it is refused for its
-   size.
+9. A sale or a timeline past its limit is refused with a plain message, and none within both limits
+   is refused for its size.
 
 ## Other rules
 - An order is old if its first event is before the cut, and all of its events then count as old,
@@ -50,7 +50,9 @@
   Messages to a node that's down vanish, and aren't counted as lost.
 - Once everything has caught up, the clock jumps to 30 seconds before the next event. The polls that
   it skips aren't sent, so they add nothing to the fault counts. The timeline keeps its rows.
-- The timeline, the turns and the fault counts describe the run with the split.
+- The timeline, the turns and the fault counts describe the run with the split. The run with one
+  lane keeps no rows, so it's never refused for how long it lasts.
+- A timeline that's too long is refused when the run reaches the row that's one too many.
 - The timeline has a row at each interval, two at the cut, and one when a lane closes. The live lag
   is the age of the live lane's oldest unsettled entry. The backlog counts each event once, until it
   takes effect. A parked entry, even a repeat, counts until the live lane hears that it's done.

@@ -54,6 +54,8 @@ A run that's past a limit is refused with one line on standard error, and exits 
 
 - A sale has at most **20,000,000 events**: `--rush-orders` plus `--calm-orders`, times `--events`.
   Repeats don't count.
+- The timeline has at most **1,000,000 rows**, counting those at the cut and where a lane closes.
+  If a run needs more, make `--every` longer.
 
 ## When the share decides
 

@@ -8,7 +8,7 @@ import ./report
 import ./sale { EventsPerOrder, OrderCount, Percent, Sale, Span, logged_by, max_events }
 import ./share { SharePercent }
 import ./simulation { Capacity, CrashCount, Faults, LossPercent, Plan, Setup }
-import ./timeline { Interval }
+import ./timeline { Interval, TooManyRows, max_rows }
 
 // Simulates a swamped order log that is split into a live lane and catch-up lanes.
 data Options {
@@ -71,7 +71,7 @@ fn run(options: Options) -> Text {
   setup = Setup { capacity: options.capacity, share: options.share, faults, plan }
 
   split = simulate_sale(arrivals, cut, setup, options.every, rng)
-  single = simulate_sale(arrivals, cut, Setup { ..setup, plan: none }, options.every, rng)
+  single = simulate_sale(arrivals, cut, Setup { ..setup, plan: none }, none, rng)
   report.render(sale, split, single)
 }
 
@@ -82,6 +82,8 @@ fn main() -> u8 {
       TooManyEvents(large) => "the sale has {large.event_count.with_commas()} events, "
         + "and the limit is {max_events.with_commas()}"
       CutPastEnd(cut) => "--cut is past the log's end, which is {cut.log_size} at --split-at"
+      TooManyRows(_) => "the timeline needs more than the limit of {max_rows.with_commas()} rows, "
+        + "so make --every longer"
     }
 
     return cli.report(cli.invalid("lanes", unquoted_line(message)))

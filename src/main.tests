@@ -97,6 +97,52 @@ test "a sale that's far too large is refused at once" with scenarios {
   })
 }
 
+test "a tiny sale with too long a timeline is refused" with scenarios {
+  arguments = each(
+    "--rush-orders 10 --calm-orders 1 --calm 8760h --every 1s",
+    "--rush-orders 1 --calm-orders 0 --events 100 --gap 8760h --every 27m",
+  )
+  with_tool(() => {
+    expect run_command(arguments) == CommandResult {
+      exit_code: 2,
+      stderr: "lanes: the timeline needs more than the limit of 1,000,000 rows, "
+        + "so make --every longer (see --help)\n",
+    }
+  })
+}
+
+test "a long sale runs once --every is long enough" with scenarios {
+  arguments = "--rush-orders 10 --calm-orders 1 --calm 8760h --every 500h --crashes 0"
+  with_tool(() => {
+    expect run_command(arguments) == CommandResult {
+      stdout: """
+        11 orders: 44 events took effect, each once and in sequence.
+        Nothing before the cut was waiting, so the log wasn't split.
+
+              Time  live lag  lanes  backlog #  parked +
+           0:00:00      0.0s  live           0         0
+         500:00:00      0.0s  live           0         0
+        1000:00:00      0.0s  live           0         0
+        1500:00:00      0.0s  live           0         0
+        2000:00:00      0.0s  live           0         0
+        2500:00:00      0.0s  live           0         0
+        3000:00:00      0.0s  live           0         0
+        3500:00:00      0.0s  live           0         0
+        4000:00:00      0.0s  live           0         0
+
+        Delays                events  median   99%  worst
+        New orders, split          4    0.2s  0.7s   0.7s
+        New orders, one lane       4    0.2s  0.7s   0.7s
+        Old orders, split         40    0.3s  1.3s   1.3s
+        Old orders, one lane      40    0.3s  1.3s   1.3s
+
+        Faults: 0 crashes, and 108 lost, 201 repeated and 95 late messages.
+
+        """,
+    }
+  })
+}
+
 test "options that could never finish are refused" with scenarios {
   arguments = each("--loss 100", "--capacity 0", "--workers 0", "--share 0")
   with_tool(() => {
@@ -128,7 +174,7 @@ test "every option reaches the run that it describes" with scenarios {
   expected = report.render(
     given,
     simulate_sale(arrivals, 310, with_split, 8s, rng),
-    simulate_sale(arrivals, 310, one_lane, 8s, rng),
+    simulate_sale(arrivals, 310, one_lane, none, rng),
   )
   expect expected.contains("to 5 catch-up workers") and expected.contains("Its share is 35%")
 

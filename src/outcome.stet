@@ -17,33 +17,34 @@ pub data Outcome {
   fault_counts: FaultCounts,
 }
 
-// `cut` divides old orders from new ones, even in a run that doesn't split.
+// `cut` divides old orders from new ones, even in a run that doesn't split. With no interval, the
+// run keeps no timeline.
 pub fn simulate_sale(
   arrivals: [Arrival],
   cut: Position,
   setup: Setup,
-  interval: Interval,
+  interval: Interval?,
   take rng: Rng,
 ) -> Outcome {
   proved require arrive_in_sequence(arrivals)
+  claim if interval is none { succeeds and result.snapshots.is_empty() }
 
   var simulation = Simulation.new(arrivals, setup, rng)
   var effect_times = Map<Event, Duration>()
-  var timeline = Timeline.new(arrivals, interval)
-  timeline.observe(simulation.cluster, simulation.now)
-  while not simulation.is_over() {
-    if simulation.step() is some(event) {
-      effect_times[event] = simulation.now
-      timeline.note_effect(event)
-    }
+  var timeline = interval.map(gap => Timeline.new(arrivals, gap))
+  loop {
+    if edit timeline is some(rows) { rows.observe(simulation.cluster, simulation.now) }
+    if simulation.is_over() { break }
 
-    timeline.observe(simulation.cluster, simulation.now)
+    event = simulation.step() else continue
+    effect_times[event] = simulation.now
+    if edit timeline is some(rows) { rows.note_effect(event) }
   }
 
   cluster = simulation.cluster
   Outcome {
     delays: delays.measure(arrivals, cut, effect_times),
-    snapshots: timeline.snapshots,
+    snapshots: timeline?.snapshots else [],
     effect_count: cluster.store.orders.effects.size,
     backlog: cluster.live.backlog,
     share: cluster.store.share,

@@ -2,6 +2,7 @@ import ./cluster { Cluster }
 import ./delays { Summary }
 import ./sale { Sale, logged_by }
 import ./simulation { Faults, Plan }
+import ./timeline { TooManyRows }
 
 const swamped = Sale {
   rush: 10s,
@@ -162,4 +163,25 @@ test "a lull has a row at each interval, with nothing waiting" {
   ]
   outcome = simulate_sale(arrivals, 1, setup_for(1), 1h, random.new(1))
   expect outcome.snapshots == List.filled_by(11, hour => Snapshot { at: hour * 1h, live_lag: 0s })
+}
+
+// The order's second event takes effect less than a minute after it arrives, and ends the run.
+fn run_with_lull(lull: Duration, interval: Interval?) -> Outcome {
+  arrivals = [
+    Arrival { at: 0s, event: Event { order: 0, number: 1 } },
+    Arrival { at: lull, event: Event { order: 0, number: 2 } },
+  ]
+  setup = Setup { capacity: 10, share: 50, faults: Faults {}, plan: none }
+  simulate_sale(arrivals, 1, setup, interval, random.new(1))
+}
+
+test "a timeline may have 1,000,000 rows and no more, whatever its interval" {
+  interval = each(1m, 7h)
+  expect run_with_lull(999_999 * interval, interval).snapshots.size == 1_000_000
+  expect run_with_lull(1_000_000 * interval, interval) fails TooManyRows {}
+}
+
+test "a run with no timeline keeps no rows, however long it lasts" {
+  outcome = run_with_lull(100 * 8760h, none)
+  expect outcome.effect_count == 2 and outcome.snapshots.is_empty()
 }

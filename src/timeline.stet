@@ -16,6 +16,8 @@ pub data Snapshot {
   open_lanes: Size = 0,
 }
 
+pub data TooManyRows {}
+
 pub type Timeline {
   pub readonly snapshots: List<Snapshot> = [],
   arrivals: [Arrival],
@@ -33,11 +35,18 @@ pub fn Timeline.note_effect(edit self, event: Event) {
   if edit @backlog_left is some(left) { _ = left.swap_remove(event) }
 }
 
+fn Timeline.add_row(edit self, snapshot: Snapshot) {
+  if @snapshots.size == max_rows { fail TooManyRows {} }
+  @snapshots.push(snapshot)
+}
+
 // Takes a snapshot if another interval has passed, or a lane has opened or closed.
 pub fn Timeline.observe(edit self, cluster: Cluster, now: Duration) {
+  claim if fails { @snapshots.size == max_rows }
+
   // The clock jumps over a lull, whose rows all show nothing waiting.
   while @next_at < now and cluster.is_caught_up() {
-    @snapshots.push(Snapshot { at: @next_at, live_lag: 0s })
+    @add_row(Snapshot { at: @next_at, live_lag: 0s })
     @next_at += @interval
   }
 
@@ -46,14 +55,14 @@ pub fn Timeline.observe(edit self, cluster: Cluster, now: Duration) {
     @backlog_left = Set.of(skipped.filter(event => cluster.store.orders.status(event) is not :done))
 
     // Show how far behind the consumer was as it made the cut.
-    @snapshots.push(Snapshot { at: now, live_lag: now - @arrivals[backlog.start].at })
+    @add_row(Snapshot { at: now, live_lag: now - @arrivals[backlog.start].at })
   }
 
   open_lanes = cluster.live.lanes.count(lane => not lane.is_closed)
   if now < @next_at and open_lanes == @snapshots.last()?.open_lanes { return }
 
   oldest = cluster.live.window.checkpoint()
-  @snapshots.push(Snapshot {
+  @add_row(Snapshot {
     at: now,
     live_lag: if oldest < cluster.log.size { now - @arrivals[oldest].at } else { 0s },
     backlog_count: @backlog_left?.size else 0,
