@@ -196,3 +196,92 @@ test "the cut is after the newest event at --split-at, unless it's given" with s
     expect delay_row(output, "New orders, split").0 == "5"
   })
 }
+
+test "a million crashes at once bring down three nodes" with scenarios {
+  arguments = "--rush-orders 1 --calm-orders 0 --events 1 --crashes 1000000"
+  with_tool(() => {
+    expect run_command(arguments) == CommandResult {
+      stdout: """
+        1 order: 1 event took effect, each once and in sequence.
+        Nothing before the cut was waiting, so the log wasn't split.
+
+           Time  live lag  lanes  backlog #  parked +
+        0:00:00      0.0s  live           0         0
+        0:30:00      0.0s  live           0         0
+
+        Delays                events  median   99%  worst
+        New orders, split          0       -     -      -
+        New orders, one lane       0       -     -      -
+        Old orders, split          1    0.6s  0.6s   0.6s
+        Old orders, one lane       1    0.6s  0.6s   0.6s
+
+        Faults: 3 crashes, and 3 lost, 6 repeated and 5 late messages.
+
+        """,
+    }
+  })
+}
+
+test "a crash of a node that's down isn't counted, but still delays it" with scenarios {
+  with_tool(() => {
+    expect run_command("{small_sale} --crashes 500 --every 10m") == CommandResult {
+      stdout: """
+        2,100 orders: 8,400 events took effect, each once and in sequence.
+        The live lane skipped from position 117 to the cut at 6,209, and left that to 3 catch-up workers.
+        Catch-up work got 685 of the 1,370 turns that both sides wanted. Its share is 50%.
+
+           Time  live lag  lanes     backlog #  parked +
+        0:00:00      0.0s  live              0         0
+        0:02:02    1m 57s  live              0         0
+        0:02:02      2.2s  live + 3      5,973         0  ##############################
+        0:10:00    6m 37s  live + 3      4,616       122  ########################+
+        0:20:00   14m 40s  live + 3      3,185       122  ################+
+        0:30:00   22m 52s  live + 3      1,760       122  #########+
+        0:35:43   27m 56s  live + 2        733        82  ####+
+        0:40:00   31m 00s  live + 2        262        82  ##+
+        0:40:39   31m 34s  live + 1        210        43  ##+
+        0:46:29   36m 19s  live              0         0
+        0:50:00   38m 56s  live              0         0
+
+        Delays                events   median      99%    worst
+        New orders, split      2,196  20m 12s  39m 03s  39m 12s
+        New orders, one lane   2,196   1h 52m   2h 03m   2h 03m
+        Old orders, split      6,204  19m 52s  43m 00s  44m 04s
+        Old orders, one lane   6,204  50m 28s   1h 39m   1h 43m
+
+        Faults: 370 crashes, and 641 lost, 1,165 repeated and 590 late messages.
+
+        """,
+    }
+  })
+}
+
+test "a single crash is counted" with scenarios {
+  with_tool(() => {
+    expect run_command("{small_sale} --crashes 1 --every 10m") == CommandResult {
+      stdout: """
+        2,100 orders: 8,400 events took effect, each once and in sequence.
+        The live lane skipped from position 1,905 to the cut at 6,209, and left that to 3 catch-up workers.
+        Catch-up work got 297 of the 595 turns that both sides wanted. Its share is 50%.
+
+           Time  live lag  lanes     backlog #  parked +
+        0:00:00      0.0s  live              0         0
+        0:02:00    1m 22s  live              0         0
+        0:02:00      0.0s  live + 3      4,219         0  ##############################
+        0:03:37      0.0s  live + 2        149        74  ##+
+        0:03:42      0.3s  live + 1         44        35  #+
+        0:03:47      0.0s  live              0         0
+        0:10:00      0.5s  live              0         0
+
+        Delays                events  median     99%   worst
+        New orders, split      2,196    0.3s    2.2s    4.0s
+        New orders, one lane   2,196  1m 11s  4m 33s  4m 45s
+        Old orders, split      6,204  1m 36s  2m 04s  2m 06s
+        Old orders, one lane   6,204  2m 29s  4m 48s  4m 50s
+
+        Faults: 1 crash, and 364 lost, 733 repeated and 400 late messages.
+
+        """,
+    }
+  })
+}
