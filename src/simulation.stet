@@ -76,6 +76,17 @@ pub type Simulation {
   claim arrive_in_sequence(@arrivals)
   claim is_in_sequence(@cluster.log)
 
+  // The count of crashes grows by the number of running nodes that go down.
+  claim every method {
+    @fault_counts.crashes - old @fault_counts.crashes
+      == down_count(@down_until, @now) - down_count(old @down_until, @now)
+  }
+
+// How many nodes are down at this time.
+spec fn down_count(down_until: Map<Node, Duration>, time: Duration) -> Int {
+  down_until.values().count(back_at => time < back_at)
+}
+
 pub fn Simulation.new(arrivals: [Arrival], setup: Setup, take rng: Rng) -> Simulation {
   proved require arrive_in_sequence(arrivals)
 

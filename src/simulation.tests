@@ -178,6 +178,28 @@ test "a node that's down takes nothing in hand and sends nothing" (seed: Int) {
   expect simulation.fault_counts == FaultCounts { crashes: 8 }
 }
 
+type ManyCrashes = Int where 0 <= it <= 300
+
+test "the crashes that are counted are the times that a running node went down" (
+  seed: Int,
+  crashes: ManyCrashes,
+) {
+  set_time_limit(120s)
+  arrivals = orders_at_once(12)
+  var simulation = busy_simulation(arrivals, Faults { crashes }, seed), went_down = 0
+  while not simulation.is_over() {
+    earlier = simulation.down_until
+    simulation.step()
+
+    for node, back_at in simulation.down_until {
+      was_down = earlier.get(node) is some(until) and simulation.now < until
+      if not was_down and simulation.now < back_at { went_down += 1 }
+    }
+
+    expect simulation.fault_counts.crashes == went_down
+  }
+}
+
 test "the log is cut on time, or as soon as the live lane is back" {
   (back_at, cut_at) = each((0s, 2s), (20.05s, 20.1s))
   arrivals = orders_at_once(100)
