@@ -11,8 +11,8 @@
 - **Should old orders' delays leave out what took effect before the split?** They include it, which
   is over 40% of the default sale's old events. Those wait the same with or without the split.
 - **Should a node be able to crash at any moment?** In the command it crashes only just after an
-  event takes effect, so never while all are idle. A crash of a node that's already down is counted
-  too, so 100 events can report a million crashes. The alternative is to spread them over time.
+  event takes effect, so never while all are idle.
+  The alternative is to spread them over time.
 - **Should consumers back off?** They ask again every second, even for a request that's queued. With
   `--capacity 1 --workers 100`, that's 500 million messages for 640,000 events.
 
@@ -28,6 +28,7 @@
 8. Only logged events take effect.
 9. A sale or a timeline past its limit is refused with a plain message, and none within both limits
    is refused for its size.
+10. The number of crashes reported is the number of times that a running node went down.
 
 ## Other rules
 - An order is old if its first event is before the cut, and all of its events then count as old,
@@ -46,8 +47,9 @@
 - A message takes 20 to 80 ms. One that's repeated is sent twice, and each copy may be lost or late.
 - Crashes are spread over the events that take effect. The log, the store or a running consumer is
   down for 1 to 30 seconds, and always comes back with what it had saved. A crash may hit a node
-  that's already down, whose downtime then starts again. Events still reach the log while it's down.
-  Messages to a node that's down vanish, and aren't counted as lost.
+  that's already down, whose downtime then starts again. That one isn't counted, so the report may
+  count fewer than `--crashes`. Events still reach the log while it's down. Messages to a node
+  that's down vanish, and aren't counted as lost.
 - Once everything has caught up, the clock jumps to 30 seconds before the next event. The polls that
   it skips aren't sent, so they add nothing to the fault counts. The timeline keeps its rows.
 - The timeline, the turns and the fault counts describe the run with the split. The run with one

@@ -27,7 +27,7 @@ data Options {
   loss: LossPercent = 1,             // percent of messages that are lost
   repeats: Percent = 2,              // percent of messages and of logged events that are repeated
   late: Percent = 1,                 // percent of messages that are held up for up to 10s
-  crashes: CrashCount = 20,          // how many times a node crashes
+  crashes: CrashCount = 20,          // crashes to try; the report may count fewer if a node is down
   every: Interval = 30m,             // time between the timeline's rows
 }
 

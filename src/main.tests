@@ -28,7 +28,7 @@ test "the split takes new orders' delays from minutes to under a second" with sc
 test "a seed repeats its run, and another seed doesn't" with scenarios {
   with_tool(() => {
     first = run_command("{small_sale} --seed 5")
-    expect first.exit_code == 0 and first.stdout.contains("Faults: 20 crashes")
+    expect first.exit_code == 0 and first.stdout.contains("Faults: 19 crashes")
     expect run_command("{small_sale} --seed 5") == first
     expect run_command("{small_sale} --seed 6") != first
   })
@@ -283,5 +283,12 @@ test "a single crash is counted" with scenarios {
 
         """,
     }
+  })
+}
+
+test "--help says that the report may count fewer crashes" with scenarios {
+  with_tool(() => {
+    lines = run_command("--help").stdout.lines()
+    expect lines.any(line => line.contains("--crashes") and line.contains("may count fewer"))
   })
 }

@@ -76,10 +76,13 @@ pub type Simulation {
   claim arrive_in_sequence(@arrivals)
   claim is_in_sequence(@cluster.log)
 
-  // The count of crashes grows by the number of running nodes that go down.
+  // The count of crashes grows by the number of running nodes that go down. That leaves out the
+  // clock's last instant, after 36,000 years, when a downtime would end as it began.
   claim every method {
-    @fault_counts.crashes - old @fault_counts.crashes
-      == down_count(@down_until, @now) - down_count(old @down_until, @now)
+    if @now < @now + shortest_downtime {
+      @fault_counts.crashes - old @fault_counts.crashes
+        == down_count(@down_until, @now) - down_count(old @down_until, @now)
+    }
   }
 
 // How many nodes are down at this time.
@@ -142,7 +145,10 @@ fn Simulation.book(edit self, at: Duration, action: Action) {
   @agenda.push(Appointment { at, action }, is_sooner)
 }
 
-fn Simulation.is_up(self, node: Node) -> Bool { @now >= (@down_until.get(node) else 0s) }
+fn Simulation.is_up(self, node: Node) -> Bool {
+  back_at = @down_until.get(node) else return true
+  @now >= back_at
+}
 
 fn Simulation.running_consumers(self) -> List<Consumer> {
   var consumers: List<Consumer> = [:live]
@@ -203,14 +209,15 @@ fn Simulation.take_turn(edit self) {
   }
 }
 
+// Hitting a node that's already down only starts its downtime again.
 fn Simulation.crash_any_node(edit self) {
   var nodes: List<Node> = [:log, :store]
   for consumer in @running_consumers() { nodes.push(:consumer(consumer)) }
 
   node = nodes[@rng.below(nodes.size)]
+  if @is_up(node) { @fault_counts.crashes += 1 }
   @cluster.crash(node)
   @down_until[node] = @now + random_duration(edit @rng, shortest_downtime, longest_downtime)
-  @fault_counts.crashes += 1
 }
 
 fn Simulation.happens(edit self, percent: Percent) -> Bool { @rng.below(100) < percent }

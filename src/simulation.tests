@@ -29,13 +29,14 @@ test "a sale ends with every event applied and the lanes rejoined, through any f
   faults = Faults { loss_percent, repeat_percent, late_percent, crashes }
 
   var simulation = Simulation.new(arrivals, Setup { capacity: 10, share, faults, plan }, rng)
+  expect simulation.crash_points.size == crashes
   while not simulation.is_over() {
     if simulation.step() is not none { check_safety(simulation.cluster) }
   }
 
   check_finished(simulation.cluster)
   expect simulation.cluster.log.size == arrivals.size
-  expect simulation.fault_counts.crashes == crashes
+  expect simulation.crash_points.is_empty()
 }
 
 // Orders below 1,000 are the backlog. Both sides have far more work than the store can take.
@@ -175,7 +176,9 @@ test "a node that's down takes nothing in hand and sends nothing" (seed: Int) {
     }
   }
 
-  expect simulation.fault_counts == FaultCounts { crashes: 8 }
+  counts = simulation.fault_counts
+  expect simulation.crash_points.is_empty() and 1 <= counts.crashes <= 8
+  expect counts == FaultCounts { crashes: counts.crashes }
 }
 
 type ManyCrashes = Int where 0 <= it <= 300
@@ -200,6 +203,16 @@ test "the crashes that are counted are the times that a running node went down" 
   }
 }
 
+test "a crash of a node that's down starts its downtime again, and isn't counted" (seed: Int) {
+  arrivals = orders_at_once(2)
+  var simulation = busy_simulation(arrivals, Faults {}, seed)
+  for node in [Node.log, :store, :consumer(:live)] { simulation.down_until[node] = 1ms }
+
+  simulation.crash_any_node()
+  expect simulation.down_until.count((_, back_at) => 1s <= back_at <= 30s) == 1
+  expect simulation.fault_counts.crashes == 0
+}
+
 test "the log is cut on time, or as soon as the live lane is back" {
   (back_at, cut_at) = each((0s, 2s), (20.05s, 20.1s))
   arrivals = orders_at_once(100)
@@ -217,7 +230,8 @@ test "crashes are spread over the events that take effect" {
   var simulation = busy_simulation(arrivals, Faults { crashes: 400 }, 1)
   for quarter in 1..=4 {
     while simulation.cluster.store.orders.effects.size < 25 * quarter { simulation.step() }
-    expect (simulation.fault_counts.crashes - 100 * quarter).abs() <= 30
+    tried = 400 - simulation.crash_points.size
+    expect (tried - 100 * quarter).abs() <= 30
   }
 }
 
