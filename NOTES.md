@@ -1,20 +1,7 @@
 # Notes
 
 ## Open questions
-- **What is catch-up work's share a share of?** The spec doesn't say. Here every lane needs the one
-  order store, which applies a fixed number of events a second, and the share is of the turns that
-  both sides want. So a busy worker can get less than its share of the store, as README.md shows.
-  Owing missed turns back would narrow that gap, but hold new orders up in bursts.
-- **Can the log be cut twice?** The spec describes one cut, so a run has at most one. If the live
-  lane is swamped again, new orders wait again: with `--split-at 30m`, for a median of 3 hours. The
-  alternative is to cut again whenever its lag passes a limit.
-- **Should old orders' delays leave out what took effect before the split?** They include it, which
-  is over 40% of the default sale's old events. Those wait the same with or without the split.
-- **Should a node be able to crash at any moment?** In the command it crashes only just after an
-  event takes effect, so never while all are idle.
-  The alternative is to spread them over time.
-- **Should consumers back off?** They ask again every second, even for a request that's queued. With
-  `--capacity 1 --workers 100`, that's 500 million messages for 640,000 events.
+None.
 
 ## Rules that must always hold
 1. Each of an order's events takes effect once, and in sequence, whichever lanes carry it.
@@ -32,19 +19,24 @@
 
 ## Other rules
 - An order is old if its first event is before the cut, and all of its events then count as old,
-  even those that took effect before the split. The run with one lane uses the same two groups.
+  even those that took effect before the split, since those buyers waited that long. The run with
+  one lane uses the same two groups.
 - An event's delay runs from when it first reached the log until it took effect. Percentiles are by
   nearest rank, and printed times are rounded down.
 - Positions count from 0, and include repeats. The event at the cut is the live lane's first.
+- A run has at most one cut. If the live lane is swamped again, new orders wait again.
 - A cut past the log's end at `--split-at` is refused. If the consumer has already settled
   everything before the cut, there's no split. If it's down then, it splits when it's back.
 - An order's lane is its number modulo the number of workers. Lanes don't take over each other's
   work, and a lane's parked events wait for the whole of its backlog.
-- The share applies to work that has reached the store. A turn that one side can't use goes to the
-  other, and isn't owed back. Asking where an event stands takes no turn.
+- The share is of the store's turns that both sides want, so it applies to work that has reached the
+  store. A turn that one side can't use goes to the other, and isn't owed back. Asking where an
+  event stands takes no turn.
 - A consumer has about 8 events in hand, and asks again after a second with no answer. That's why
   one consumer can't use the whole store.
+- Consumers don't back off. They ask again every second, even for a request that's queued.
 - A message takes 20 to 80 ms. One that's repeated is sent twice, and each copy may be lost or late.
+- A node crashes only just after an event takes effect, so never while all are idle.
 - Crashes are spread over the events that take effect. The log, the store or a running consumer is
   down for 1 to 30 seconds, and always comes back with what it had saved. A crash may hit a node
   that's already down, whose downtime then starts again. That one isn't counted, so the report may
