@@ -44,9 +44,10 @@ new orders, beside those of the same sale with no split.
     tmp/main --cut 350000                     # leave some of the backlog to the live lane
     tmp/main --loss 5 --repeats 30 --crashes 500
 
-The default sale takes under two seconds. 16 million events take about a minute and 3 GB. Every
-retry is simulated, so `--loss 95` takes two minutes, and `--capacity 1 --workers 100` four. A wrong
-option exits with 2.
+The report counts a crash only if its node was up, so it may count fewer than `--crashes`.
+
+The default sale takes under two seconds. Every retry is simulated, so `--loss 95` takes two
+minutes, and `--capacity 1 --workers 100` four. A wrong option exits with 2.
 
 ## Limits
 
@@ -56,6 +57,19 @@ A run that's past a limit is refused with one line on standard error, and exits 
   Repeats don't count.
 - The timeline has at most **1,000,000 rows**, counting those at the cut and where a lane closes.
   If a run needs more, make `--every` longer.
+
+The largest sale takes one to three minutes and 3 to 6 GB, depending on its shape. These were
+measured with the other options at their defaults:
+
+| 20,000,000 events as | Time | Memory |
+|-|-:|-:|
+| 200,000 orders of 100 events | 70 s | 3.0 GB |
+| 5,000,000 orders of 4 events | 90 s | 3.8 GB |
+| 20,000,000 orders of 1 event | 60 s | 4.5 GB |
+| The same, with `--repeats 100 --split-at 8h` | 150 s | 5.9 GB |
+
+The limits don't bound the time: retries add to it, and an event that follows a lull takes about ten
+times as long to simulate. The longest timeline takes under a second and 0.4 GB.
 
 ## When the share decides
 
@@ -134,6 +148,14 @@ every sale that the command makes up does.
 - A worker, too, submits an event only when its predecessor has taken effect
   ([readiness.stet](src/readiness.stet)).
 
+And of the command itself:
+
+- A sale is refused for its events exactly when it has more than 20,000,000, and no larger one is
+  ever made up.
+- A timeline never holds more than 1,000,000 rows, and refuses a row only when it has that many.
+- In each step of a simulation, the count of crashes grows by the number of running nodes that go
+  down. That's so until the clock runs out, after 36,000 years.
+
 The proofs stop in three places. They don't say that anything ever happens: that a request reaches
 the store, or is sent again after a crash, is only tested. They count turns and not seconds. And
 they take it that a node saves its state before it sends, since each step is atomic here.
@@ -152,6 +174,9 @@ they take it that a node saves its state before it sends, since each step is ato
   down and does nothing. Messages are lost, late and repeated at the rates asked for.
 - **The report.** Its delays and timeline are compared with a plain observer's, and each figure is
   checked to be printed in its own place.
+- **The refusals' words and exit code,** that a run at either limit prints its report, and that the
+  run with one lane keeps no timeline. The largest sale is in [slow/](slow/largest.sh), which is run
+  by hand.
 - **That each option is used,** and that the made-up sale has the sizes and times asked for.
 
 ## What's checked at run time
