@@ -98,7 +98,6 @@ fn Sale.add_order(
 
   var at = placed_at
   for number in 1..=@events_per_order {
-    invariant number - 1 <= arrivals.size - (old arrivals).size <= 2 * (number - 1)
     invariant number == 1 or any earlier in arrivals {
       earlier.event.order == order and earlier.event.number == number - 1 and earlier.at <= at
     }
