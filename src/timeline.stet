@@ -25,7 +25,7 @@ pub type Timeline {
   next_at: Duration = 0s,
   backlog_left: Set<Event>? = none,  // None until the cut.
 }
-  claim @snapshots.size <= max_rows
+  claim @snapshots.size <= 1_000_000
 
 pub fn Timeline.new(arrivals: [Arrival], interval: Interval) -> Timeline {
   Timeline { arrivals, interval }
@@ -42,7 +42,7 @@ fn Timeline.add_row(edit self, snapshot: Snapshot) {
 
 // Takes a snapshot if another interval has passed, or a lane has opened or closed.
 pub fn Timeline.observe(edit self, cluster: Cluster, now: Duration) {
-  claim if fails { @snapshots.size == max_rows }
+  claim if fails { @snapshots.size == 1_000_000 }
 
   // The clock jumps over a lull, whose rows all show nothing waiting.
   while @next_at < now and cluster.is_caught_up() {
