@@ -106,7 +106,7 @@ pub fn Cluster.split(edit self, cut: Position, lane_count: LaneCount) {
   require cut <= @log.size
 
   if @live.split(cut, lane_count) {
-    @workers = List.filled_by(lane_count, lane => Worker.new(lane))
+    @workers = List.filled_by(lane_count, lane => Worker.new(lane, 0))
   }
 }
 
@@ -166,11 +166,11 @@ pub fn Cluster.deliver(edit self, id: MessageId, now: Duration) {
       @network.send(answer)
     }
 
-    :assign(assignment) => @workers[assignment.lane].on_assign(assignment)
+    :assign(work) => @workers[work.assignment.lane].on_assign(work)
     :batch(:worker(lane), batch) => @workers[lane].on_batch(batch, now)
     :verdict(:worker(lane), event, status) => @workers[lane].on_verdict(event, status)
     :parked(lane, batch) => @workers[lane].on_parked(batch, now)
-    :close(lane) => @workers[lane].on_close()
+    :close(lane, round) => @workers[lane].on_close(round)
   }
 
   if message.recipient() is :consumer(consumer) { @wake(consumer, now) }

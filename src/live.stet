@@ -5,7 +5,7 @@ must only panic explicitly
 import ./events { Event, Status }
 import ./lane { Lane }
 import ./log { Assignment, Backlog, Batch, LaneCount, LaneNumber, Position, read_batch }
-import ./messages { Message, Report }
+import ./messages { Message, Report, Work }
 import ./window { Window }
 
 // It saves the backlog, the lanes and the window's checkpoint together, before it sends anything.
@@ -91,7 +91,7 @@ fn Live.park(edit self, event: Event) {
 
 // Tells a new worker which part of the backlog is its own.
 pub fn Live.on_join(self, lane: LaneNumber) -> Message? {
-  :assign(Assignment { backlog: try @backlog, lane })
+  :assign(Work { round: 0, assignment: Assignment { backlog: try @backlog, lane }, parked_from: 0 })
 }
 
 // Closes the lane if its worker has finished everything, and otherwise sends what it asked for.
@@ -99,7 +99,7 @@ pub fn Live.on_report(edit self, lane: LaneNumber, report: Report) -> Message {
   require lane < @lanes.size and report.finished_count <= @lanes[lane].parked.size
 
   @lanes[lane].on_report(report.finished_count)
-  if @lanes[lane].is_closed { return :close(lane) }
+  if @lanes[lane].is_closed { return :close(lane, report.fetch.round) }
   :parked(lane, read_batch(@lanes[lane].parked, report.fetch))
 }
 

@@ -22,8 +22,8 @@ test "the log is cut once, and only ahead of the consumer" {
 
   expect live.split(10, 2) and not live.split(20, 2)
   expect live.wake(0s) == [Message.fetch(:live, Fetch { from: 10, limit: 8 })]
-  expect live.on_join(1)
-    == Message.assign(Assignment { backlog: Backlog { start: 0, cut: 10, lane_count: 2 }, lane: 1 })
+  assignment = Assignment { backlog: Backlog { start: 0, cut: 10, lane_count: 2 }, lane: 1 }
+  expect live.on_join(1) == Message.assign(Work { round: 0, assignment, parked_from: 0 })
 }
 
 test "an event with a predecessor is handled only once the store says that it's ready" {
@@ -49,14 +49,14 @@ test "a report that was overtaken by parking doesn't close the lane" {
   live.on_verdict(old_order, :early)
 
   expect live.on_report(1, report(0)) is :parked(1, batch) and batch.entries[0].event == old_order
-  expect live.on_report(1, report(1)) == Message.close(1)
-  expect live.on_report(1, report(0)) == Message.close(1)
+  expect live.on_report(1, report(1)) == Message.close(1, 0)
+  expect live.on_report(1, report(0)) == Message.close(1, 0)
 }
 
 test "a verdict that was overtaken by closing parks nothing, and the store is asked again" {
   var live = split_with([old_order])
   _ = live.wake(0s)
-  expect live.on_report(1, report(0)) == Message.close(1)
+  expect live.on_report(1, report(0)) == Message.close(1, 0)
 
   live.on_verdict(old_order, :early)
   expect live.lanes[1].parked.is_empty()

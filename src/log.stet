@@ -19,6 +19,10 @@ pub data Entry { position: Position, event: Event }
 pub type LaneNumber = Size
 pub type LaneCount = Int where 1 <= it <= 100
 
+// Each cut starts a round of catch-up work: its backlog, and then what's parked until the next cut.
+// Rounds are numbered from 0.
+pub type Round = Size
+
 // The positions from `start` up to `cut`, which the live lane skips and leaves to catch-up lanes.
 pub data Backlog { start: Position, cut: Position, lane_count: LaneCount }
 
@@ -32,11 +36,12 @@ pub fn Backlog.lane_of(self, order: OrderId) -> LaneNumber {
 // One catch-up lane's part of the backlog.
 pub data Assignment { backlog: Backlog, lane: LaneNumber }
 
-// Asks for up to `limit` entries. With an assignment, that's only its lane's, up to the cut.
-pub data Fetch { from: Position, limit: Size, assignment: Assignment? = none }
+// Asks for up to `limit` entries. With an assignment, that's only its lane's, up to the cut. A
+// worker also says which round it's in, and the answer repeats that.
+pub data Fetch { from: Position, limit: Size, assignment: Assignment? = none, round: Round = 0 }
 
 // Everything that was asked for between `from` and `next`.
-pub data Batch { from: Position, next: Position, entries: List<Entry> }
+pub data Batch { from: Position, next: Position, entries: List<Entry>, round: Round = 0 }
 
 fn is_wanted(assignment: Assignment?, event: Event) -> Bool {
   part = assignment else return true
@@ -72,6 +77,7 @@ pub spec fn is_excerpt(batch: Batch, events: [Event]) -> Bool {
 pub fn read_batch(events: [Event], fetch: Fetch) -> Batch {
   claim is_complete(result, events, fetch.assignment)
   claim is_excerpt(result, events)
+  claim result.round == fetch.round
   claim if fetch.assignment is some(part) {
     every entry in result.entries { is_assigned(entry, part) }
   }
@@ -89,5 +95,5 @@ pub fn read_batch(events: [Event], fetch: Fetch) -> Batch {
     next += 1
   }
 
-  Batch { from: fetch.from, next, entries }
+  Batch { from: fetch.from, next, entries, round: fetch.round }
 }

@@ -3,12 +3,16 @@
 must only panic explicitly
 
 import ./events { Event, Status }
-import ./log { Assignment, Batch, Fetch, LaneNumber }
+import ./log { Assignment, Batch, Fetch, LaneNumber, Position, Round }
 
 pub type Consumer = live | worker(LaneNumber)
 pub type Node = log | store | consumer(Consumer)
 
-// A worker has finished its backlog and this many parked events, and wants more of them.
+// A lane's work for one round: its part of the backlog, and then its parked events from a position.
+pub data Work { round: Round, assignment: Assignment, parked_from: Position }
+
+// A worker has finished the backlog of its fetch's round, and this many parked events in all. It
+// wants more of them.
 pub data Report { finished_count: Size, fetch: Fetch }
 
 pub type Message =
@@ -18,10 +22,10 @@ pub type Message =
   | apply(Consumer, Event)            // A consumer asks the store to make an event take effect.
   | verdict(Consumer, Event, Status)  // The store answers either of those.
   | join(LaneNumber)                  // A new worker asks the live lane for work.
-  | assign(Assignment)                // The live lane answers.
+  | assign(Work)                      // The live lane answers.
   | report(LaneNumber, Report)        // A worker asks the live lane for parked events.
   | parked(LaneNumber, Batch)         // The live lane answers with some,
-  | close(LaneNumber)                 // or says that the lane has closed.
+  | close(LaneNumber, Round)          // or says that the lane closed in that round.
 
 pub fn Message.recipient(self) -> Node {
   match self {
@@ -29,8 +33,8 @@ pub fn Message.recipient(self) -> Node {
     :check(_) | :apply(_, _) => :store
     :batch(consumer, _) | :verdict(consumer, _, _) => :consumer(consumer)
     :join(_) | :report(_, _) => :consumer(:live)
-    :assign(assignment) => :consumer(:worker(assignment.lane))
-    :parked(lane, _) | :close(lane) => :consumer(:worker(lane))
+    :assign(work) => :consumer(:worker(work.assignment.lane))
+    :parked(lane, _) | :close(lane, _) => :consumer(:worker(lane))
   }
 }
 
@@ -42,7 +46,7 @@ pub spec fn Message.lane(self) -> LaneNumber? {
       | :apply(consumer, _)
       | :verdict(consumer, _, _) => if consumer is :worker(lane) { lane } else { none }
     :check(_) => none
-    :assign(assignment) => assignment.lane
-    :join(lane) | :report(lane, _) | :parked(lane, _) | :close(lane) => lane
+    :assign(work) => work.assignment.lane
+    :join(lane) | :report(lane, _) | :parked(lane, _) | :close(lane, _) => lane
   }
 }

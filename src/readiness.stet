@@ -27,9 +27,7 @@ pub spec fn is_batch_assigned(message: Message, facts: Facts) -> Bool {
 
 pub spec fn holds_only_assigned(worker: Worker) -> Bool {
   match worker.stage {
-    :backlog(assignment) => every slot in worker.window.slots {
-      is_assigned(slot.entry, assignment)
-    }
+    :backlog(work) => every slot in worker.window.slots { is_assigned(slot.entry, work.assignment) }
     :parked => true
     :joining | :retired => worker.window.slots.is_empty()
   }

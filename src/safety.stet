@@ -42,12 +42,12 @@ pub spec fn is_true(message: Message, facts: Facts) -> Bool {
       facts.backlog is some(backlog) and is_complete(batch, facts.log, Assignment { backlog, lane })
     :verdict(_, event, :done) => facts.effects.has(event)
     :verdict(_, event, :ready) | :apply(:live, event) => is_predecessor_done(facts.effects, event)
-    :assign(assignment) => facts.backlog == assignment.backlog
+    :assign(work) => facts.backlog == work.assignment.backlog
     :report(lane, report) =>
       report.fetch.assignment is none and has_finished(facts, lane, report.finished_count)
     :parked(lane, batch) =>
       lane < facts.lanes.size and is_complete(batch, facts.lanes[lane].parked, none)
-    :close(lane) => lane < facts.lanes.size and facts.lanes[lane].is_closed
+    :close(lane, _) => lane < facts.lanes.size and facts.lanes[lane].is_closed
 
     // These promise nothing. In particular, an early event may be ready by now.
     :check(_) | :apply(:worker(_), _) | :verdict(_, _, :early) | :join(_) => true
@@ -78,7 +78,8 @@ pub spec fn is_worker_sound(worker: Worker, facts: Facts) -> Bool {
   if lane >= facts.lanes.size { return false }
   match worker.stage {
     :joining => true
-    :backlog(assignment) => {
+    :backlog(work) => {
+      assignment = work.assignment
       backlog = assignment.backlog
       assignment.lane == lane and facts.backlog == backlog and every position, event in facts.log {
         if backlog.start <= position < backlog.cut and backlog.lane_of(event.order) == lane {

@@ -128,7 +128,7 @@ fn sender(message: Message) -> Node {
     :batch(_, _) => :log
     :verdict(_, _, _) => :store
     :fetch(consumer, _) | :apply(consumer, _) => :consumer(consumer)
-    :check(_) | :assign(_) | :parked(_, _) | :close(_) => :consumer(:live)
+    :check(_) | :assign(_) | :parked(_, _) | :close(_, _) => :consumer(:live)
     :join(lane) | :report(lane, _) => :consumer(:worker(lane))
   }
 }

@@ -1,10 +1,11 @@
-// A catch-up lane's consumer. It works through its orders' backlog, and then through the events
-// that were parked for it. Each event's history comes before it there, so it never has to check.
+// A catch-up lane's consumer. In each round it works through its orders' backlog, and then through
+// the events that were parked for it. Each event's history comes before it there, so it never has
+// to check.
 must only panic explicitly
 
 import ./events { Event, Status }
-import ./log { Assignment, Batch, Fetch, LaneNumber }
-import ./messages { Message, Report }
+import ./log { Batch, Fetch, LaneNumber, Round }
+import ./messages { Message, Report, Work }
 import ./provenance { lanes_quote_log, message_quotes_log, worker_quotes_log }
 import ./readiness { holds_only_assigned }
 import ./safety { Facts, are_lanes_sound, is_true, is_worker_sound }
@@ -12,19 +13,20 @@ import ./window { Window, retry_interval }
 
 pub type Stage =
   | joining
-  | backlog(Assignment)  // The window's positions are the log's.
-  | parked               // The window's positions are those of the lane's parked events.
+  | backlog(Work)  // The window's positions are the log's.
+  | parked         // The window's positions are those of the lane's parked events.
   | retired
 
-// It saves the stage and the window's checkpoint together, before it sends anything.
+// It saves the round, the stage and the window's checkpoint together, before it sends anything.
 pub type Worker {
   pub readonly lane: LaneNumber,
+  pub readonly round: Round,
   pub readonly stage: Stage = :joining,
   pub readonly window: Window = Window.new(0),
   join_at: Duration = 0s,
 }
 
-pub fn Worker.new(lane: LaneNumber) -> Worker { Worker { lane } }
+pub fn Worker.new(lane: LaneNumber, round: Round) -> Worker { Worker { lane, round } }
 
 // Returns the requests to send now, new or repeated.
 pub fn Worker.wake(edit self, now: Duration) -> List<Message> {
@@ -54,8 +56,13 @@ pub fn Worker.wake(edit self, now: Duration) -> List<Message> {
   claim every request in result { request.lane() == @lane }
   claim @lane == old @lane
 
-  if @stage is :backlog(assignment) and @window.checkpoint() >= assignment.backlog.cut {
-    self = Worker { lane: @lane, stage: :parked }
+  if @stage is :backlog(work) and @window.checkpoint() >= work.assignment.backlog.cut {
+    self = Worker {
+      lane: @lane,
+      round: @round,
+      stage: :parked,
+      window: Window.new(work.parked_from),
+    }
   }
 
   var requests = List<Message>()
@@ -71,38 +78,50 @@ fn Worker.due_request_for_work(edit self, now: Duration) -> Message? {
       @join_at = now + retry_interval
       :join(@lane)
     }
-    :backlog(assignment) => {
+    :backlog(work) => {
       fetch = try @window.due_fetch(now)
-      :fetch(:worker(@lane), Fetch { ..fetch, assignment })
+      :fetch(:worker(@lane), Fetch { ..fetch, assignment: work.assignment, round: @round })
     }
     :parked => {
-      fetch = try @window.due_fetch(now)
+      fetch = Fetch { ..try @window.due_fetch(now), round: @round }
       :report(@lane, Report { finished_count: @window.checkpoint(), fetch })
     }
     :retired => none
   }
 }
 
-pub fn Worker.on_assign(edit self, assignment: Assignment) {
-  if @stage is not :joining { return }
-  @stage = :backlog(assignment)
-  @window = Window.new(assignment.backlog.start)
+// Takes up its first round, or the one after the round that it has reported done.
+pub fn Worker.on_assign(edit self, work: Work) {
+  is_next = match @stage {
+    :joining => work.round == @round
+    :parked => work.round == @round + 1
+    :backlog(_) | :retired => false
+  }
+
+  if not is_next { return }
+  @round = work.round
+  @stage = :backlog(work)
+  @window = Window.new(work.assignment.backlog.start)
 }
 
 // A late batch from the log mustn't be taken for parked events, whose positions may be the same.
+// Nor may one round's be taken for another's.
 pub fn Worker.on_batch(edit self, batch: Batch, now: Duration) {
-  if @stage is :backlog(_) { @window.accept(batch, now) }
+  if @stage is :backlog(_) and batch.round == @round { @window.accept(batch, now) }
 }
 
 pub fn Worker.on_parked(edit self, batch: Batch, now: Duration) {
-  if @stage is :parked { @window.accept(batch, now) }
+  if @stage is :parked and batch.round == @round { @window.accept(batch, now) }
 }
 
 pub fn Worker.on_verdict(edit self, event: Event, status: Status) {
   if status is :done { _ = @window.settle(event) }
 }
 
-pub fn Worker.on_close(edit self) { self = Worker { lane: @lane, stage: :retired } }
+// If the lane closed in an earlier round, a cut has reopened it since.
+pub fn Worker.on_close(edit self, round: Round) {
+  if round == @round { self = Worker { lane: @lane, round, stage: :retired } }
+}
 
 pub fn Worker.crash(edit self) {
   @window.crash()
