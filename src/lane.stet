@@ -3,23 +3,53 @@
 must only panic explicitly
 
 import ./events { Event }
+import ./log { Batch, Fetch, Round, read_batch }
 
 pub type Lane {
   pub readonly parked: List<Event> = [],  // All that were ever parked, oldest first.
   pub readonly finished_count: Size = 0,  // How many of them the worker has reported done.
   pub readonly is_closed: Bool = false,
+  pub readonly opened_in: Round = 0,  // When it last opened, which is where its worker starts.
+  pub readonly parked_ends: List<Size> = [],  // How many had been parked when each round ended.
 }
   claim @finished_count <= @parked.size
+  claim @opened_in <= @parked_ends.size
+  claim every round, end in @parked_ends {
+    end <= @parked.size and every earlier in 0..round { @parked_ends[earlier] <= end }
+  }
 
-  // Nothing is parked for a closed lane, and it never reopens.
+  // Nothing is parked for a closed lane, and only a cut reopens it.
   claim if @is_closed { @finished_count == @parked.size }
-  claim every method {
+  claim every method except [start_round] {
     if old @is_closed { @is_closed }
   }
 
 pub fn Lane.new() -> Lane { Lane {} }
 
 pub fn Lane.waiting_count(self) -> Size { @parked.size - @finished_count }
+
+pub fn Lane.last_round(self) -> Round { @parked_ends.size }
+
+// A round's parked events are those from its start up to its end. The last round's end still moves.
+pub fn Lane.parked_start(self, round: Round) -> Size {
+  if round == 0 { 0 } else { @parked_end(round - 1) }
+}
+
+pub fn Lane.parked_end(self, round: Round) -> Size {
+  if round < @last_round() { @parked_ends[round] } else { @parked.size }
+}
+
+// Stops at the end of the fetch's round, since later events may have to wait for a later backlog.
+pub fn Lane.read_parked(self, fetch: Fetch) -> Batch {
+  read_batch(@parked[..@parked_end(fetch.round)], fetch)
+}
+
+// A cut has given the lane another backlog.
+pub fn Lane.start_round(edit self) {
+  @parked_ends.push(@parked.size)
+  if @is_closed { @opened_in = @last_round() }
+  @is_closed = false
+}
 
 pub fn Lane.park(edit self, event: Event) {
   proved require not @is_closed
@@ -28,14 +58,16 @@ pub fn Lane.park(edit self, event: Event) {
   @parked.push(event)
 }
 
-// Takes the worker's word that its backlog is done, and so are the first `finished_count` parked
-// events. A late report can't close the lane, since it doesn't count what was parked after it.
-pub fn Lane.on_report(edit self, finished_count: Size) {
+// Takes the worker's word that its backlogs are done up to this round's, and so are the first
+// `finished_count` parked events. A late report can't close the lane, since it doesn't count what
+// was cut or parked after it.
+pub fn Lane.on_report(edit self, round: Round, finished_count: Size) {
   require finished_count <= @parked.size
-  claim @is_closed == (old @is_closed or finished_count == @parked.size)
+  claim @is_closed
+    == (old @is_closed or (round == @last_round() and finished_count == @parked.size))
   claim @parked == old @parked
   claim @finished_count == max(old @finished_count, finished_count)
 
   @finished_count = max(@finished_count, finished_count)
-  if finished_count == @parked.size { @is_closed = true }
+  if round == @last_round() and finished_count == @parked.size { @is_closed = true }
 }

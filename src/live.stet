@@ -4,7 +4,7 @@ must only panic explicitly
 
 import ./events { Event, Status }
 import ./lane { Lane }
-import ./log { Assignment, Backlog, Batch, LaneCount, LaneNumber, Position, read_batch }
+import ./log { Assignment, Backlog, Batch, LaneCount, LaneNumber, Position }
 import ./messages { Message, Report, Work }
 import ./window { Window }
 
@@ -98,9 +98,9 @@ pub fn Live.on_join(self, lane: LaneNumber) -> Message? {
 pub fn Live.on_report(edit self, lane: LaneNumber, report: Report) -> Message {
   require lane < @lanes.size and report.finished_count <= @lanes[lane].parked.size
 
-  @lanes[lane].on_report(report.finished_count)
+  @lanes[lane].on_report(report.fetch.round, report.finished_count)
   if @lanes[lane].is_closed { return :close(lane, report.fetch.round) }
-  :parked(lane, read_batch(@lanes[lane].parked, report.fetch))
+  :parked(lane, @lanes[lane].read_parked(report.fetch))
 }
 
 pub fn Live.crash(edit self) { @window.crash() }
