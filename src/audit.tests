@@ -20,7 +20,7 @@ pub fn check_safety(cluster: Cluster) {
     if message is :apply(_, event) { expect has_predecessor_done(effects, event) }
   }
 
-  backlog = cluster.live.backlog else return
+  backlog = cluster.live.backlogs.last() else return
   before_cut = cluster.log[..backlog.cut]
   for number, lane in cluster.live.lanes {
     for event in lane.parked {

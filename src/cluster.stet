@@ -10,11 +10,12 @@ import ./network { MessageId, Network }
 import ./parking { are_parked_orders_old, oldest_is_safe_to_check, spares_new_orders }
 import ./provenance { lanes_quote_log, message_quotes_log, worker_quotes_log }
 import ./readiness {
-  holds_only_assigned, is_batch_assigned, is_done_before_backlog, is_parked_in_sequence, is_timely,
-  oldest_is_ready, oldest_may_be_parked,
+  holds_only_assigned, is_batch_assigned, is_parked_in_sequence, is_timely, oldest_is_ready,
+  oldest_may_be_parked,
 }
 import ./safety {
   Facts, are_lanes_sound, closed_lanes_left_nothing, is_live_sound, is_true, is_worker_sound,
+  are_cuts_sound,
 }
 import ./share { SharePercent }
 import ./store { Store }
@@ -31,6 +32,7 @@ pub type Cluster {
   // These hold after every step. safety.stet explains them.
   claim every _, message in @network.in_flight { is_true(message, facts(@log, @store, @live)) }
   claim is_live_sound(@live.window, facts(@log, @store, @live))
+  claim are_cuts_sound(facts(@log, @store, @live))
   claim are_lanes_sound(facts(@log, @store, @live))
   claim @workers.size == @live.lanes.size
   claim every lane, worker in @workers {
@@ -55,7 +57,6 @@ pub type Cluster {
   claim if is_in_sequence(@log) { are_parked_orders_old(facts(@log, @store, @live)) }
 
   // A worker comes to each event after its predecessor. See readiness.stet.
-  claim is_done_before_backlog(facts(@log, @store, @live))
   claim every _, message in @network.in_flight {
     is_batch_assigned(message, facts(@log, @store, @live))
   }
@@ -86,7 +87,7 @@ pub type Cluster {
   claim every method except [take_turn, deliver, crash] { identical(@store, old @store) }
 
 spec fn facts(log: [Event], store: Store, live: Live) -> Facts {
-  Facts { log, effects: store.orders.effects, backlog: live.backlog, lanes: live.lanes }
+  Facts { log, effects: store.orders.effects, backlogs: live.backlogs, lanes: live.lanes }
 }
 
 pub fn Cluster.new(share: SharePercent) -> Cluster {
@@ -101,13 +102,18 @@ pub fn Cluster.append(edit self, event: Event) {
   @log.push(event)
 }
 
-// Tells the live lane to cut the log. If that leaves a backlog, it starts a worker for each lane.
+// Tells the live lane to cut the log. If that leaves a backlog, it starts a worker for each lane
+// that opens, in place of any that the lane had when it closed. The others hear of the cut when
+// they report.
 pub fn Cluster.split(edit self, cut: Position, lane_count: LaneCount) {
   require cut <= @log.size
+  require @live.lanes.is_empty() or lane_count == @live.lanes.size
 
-  if @live.split(cut, lane_count) {
-    @workers = List.filled_by(lane_count, lane => Worker.new(lane, 0))
-  }
+  if not @live.split(cut, lane_count) { return }
+  round = @live.backlogs.size - 1
+  @workers = List.filled_by(lane_count, lane => {
+    if @live.lanes[lane].opened_in == round { Worker.new(lane, round) } else { @workers[lane] }
+  })
 }
 
 // Lets a consumer send whatever is due.
@@ -239,10 +245,22 @@ pub proof fn workers_wait_for_predecessors(cluster: Cluster) {
   }
 }
 
-// An order is new if none of its events is before the cut.
+pub proof fn only_skipped_orders_are_parked(cluster: Cluster) {
+  require is_in_sequence(cluster.log)
+
+  claim every lane in cluster.live.lanes {
+    every event in lane.parked {
+      any backlog in cluster.live.backlogs {
+        any at in backlog.start..backlog.cut { cluster.log[at].order == event.order }
+      }
+    }
+  }
+}
+
+// An order is new if none of its events is before the last cut.
 pub proof fn new_order_is_never_parked(cluster: Cluster, order: OrderId) {
   require is_in_sequence(cluster.log)
-  require if cluster.live.backlog is some(backlog) {
+  require if cluster.live.backlogs.last() is some(backlog) {
     every event in cluster.log[..backlog.cut] { event.order != order }
   }
 
@@ -255,9 +273,11 @@ pub proof fn closed_lane_has_nothing_left(cluster: Cluster, lane: LaneNumber) {
   require lane < cluster.live.lanes.size and cluster.live.lanes[lane].is_closed
 
   claim every event in cluster.live.lanes[lane].parked { cluster.store.orders.effects.has(event) }
-  claim cluster.live.backlog is some(backlog) and every at in backlog.start..backlog.cut {
-    event = cluster.log[at]
-    if event.order % cluster.live.lanes.size == lane { cluster.store.orders.effects.has(event) }
+  claim every backlog in cluster.live.backlogs {
+    every at in backlog.start..backlog.cut {
+      event = cluster.log[at]
+      if event.order % cluster.live.lanes.size == lane { cluster.store.orders.effects.has(event) }
+    }
   }
 }
 

@@ -89,3 +89,44 @@ test "after the lanes rejoin, the live lane carries an old order's events itself
   expect rig.effects().last() == event(0, 2)
   expect rig.cluster.live.lanes.all(lane => lane.is_closed and lane.parked.is_empty())
 }
+
+test "a lane does a backlog, what was parked before the next cut, and then the next backlog" {
+  var rig = rig_with([event(0, 1), event(0, 2)])
+  rig.cluster.split(1, 1)
+  rig.run(10, message => message.recipient() == :consumer(:worker(0)))
+
+  for logged in [event(1, 1), event(0, 3), event(1, 2)] { rig.cluster.append(logged) }
+  rig.cluster.split(4, 1)
+  rig.run(10, message => message.recipient() == :consumer(:worker(0)))
+  expect rig.cluster.live.lanes[0].parked == [event(0, 2), event(1, 2)]
+
+  rig.run(200, _ => false)
+  expect rig.effects() == rig.cluster.log and rig.cluster.is_caught_up()
+}
+
+test "a cut reopens the lanes after they have rejoined" {
+  var rig = rig_with([])
+  for number in 1..=3 {
+    for order in 0..2 { rig.cluster.append(event(order, number)) }
+    rig.cluster.split(2 * number, 3)
+    expect rig.cluster.live.lanes.count(lane => not lane.is_closed) == 3
+
+    rig.run(30, _ => false)
+    expect rig.cluster.is_caught_up() and rig.effects().size == 2 * number
+  }
+}
+
+test "word that a lane closed doesn't retire the worker that a later cut gave it" {
+  var rig = rig_with([event(0, 1)])
+  rig.cluster.split(1, 1)
+  rig.run(30, message => message is :close(_, _))
+  expect rig.cluster.live.lanes[0].is_closed and rig.cluster.workers[0].stage == :parked
+
+  rig.cluster.append(event(0, 2))
+  rig.cluster.split(2, 1)
+  rig.run(1, message => message is not :close(_, _))
+  expect rig.cluster.workers[0].stage == :joining
+
+  rig.run(30, _ => false)
+  expect rig.effects() == rig.cluster.log and rig.cluster.is_caught_up()
+}

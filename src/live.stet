@@ -1,42 +1,47 @@
 // The live lane's consumer. It asks the store where each event stands before it handles it, and
-// parks one whose order has unfinished history. It also makes the cut and closes catch-up lanes.
+// parks one whose order has unfinished history. It also makes the cuts and closes catch-up lanes.
 must only panic explicitly
 
 import ./events { Event, Status }
 import ./lane { Lane }
-import ./log { Assignment, Backlog, Batch, LaneCount, LaneNumber, Position }
+import ./log { Assignment, Backlog, Batch, LaneCount, LaneNumber, Position, Round }
 import ./messages { Message, Report, Work }
 import ./window { Window }
 
-// It saves the backlog, the lanes and the window's checkpoint together, before it sends anything.
+// It saves the backlogs, the lanes and the window's checkpoint together, before it sends anything.
 pub type Live {
   pub readonly window: Window = Window.new(0),
-  pub readonly backlog: Backlog? = none,
+  pub readonly backlogs: List<Backlog> = [],  // One for each round.
   pub readonly lanes: List<Lane> = [],
 }
-  claim @lanes.size == (@backlog?.lane_count else 0)
+  // Every cut gives work to the same lanes, and to all of them.
+  claim @lanes.is_empty() == @backlogs.is_empty()
+  claim every backlog in @backlogs { backlog.lane_count == @lanes.size }
+  claim every lane in @lanes { lane.last_round() == @backlogs.size - 1 }
 
   // An event is parked for the lane that has its order's history.
   claim every number, lane in @lanes {
-    every event in lane.parked {
-      @backlog is some(backlog) and backlog.lane_of(event.order) == number
-    }
+    every event in lane.parked { event.order % @lanes.size == number }
   }
 
 pub fn Live.new() -> Live { Live {} }
 
-// Leaves all that's unsettled before `cut` to new catch-up lanes, and resumes at `cut`. Returns
-// false if there's nothing to leave, or the log has been cut already.
+// Leaves all that's unsettled before `cut` to the catch-up lanes, and resumes at `cut`. Returns
+// false if there's nothing to leave.
 pub fn Live.split(edit self, cut: Position, lane_count: LaneCount) -> Bool {
-  start = @window.checkpoint()
-  if @backlog is not none or cut <= start { return false }
+  require @lanes.is_empty() or lane_count == @lanes.size
 
-  self = Live {
-    window: Window.new(cut),
-    backlog: Backlog { start, cut, lane_count },
-    lanes: List.filled(lane_count, Lane.new()),
+  start = @window.checkpoint()
+  if cut <= start { return false }
+
+  if @lanes.is_empty() {
+    @lanes = List.filled(lane_count, Lane.new())
+  } else {
+    for edit lane in @lanes { lane.start_round() }
   }
 
+  @backlogs.push(Backlog { start, cut, lane_count })
+  @window = Window.new(cut)
   true
 }
 
@@ -55,7 +60,7 @@ pub fn Live.wake(edit self, now: Duration) -> List<Message> {
     if request is :apply(_, event) | :check(event) { (old @window).is_working_on(event) }
   }
 
-  claim @backlog == old @backlog and @lanes == old @lanes
+  claim @backlogs == old @backlogs and @lanes == old @lanes
   claim @window.is_same_but_for_timers(old @window)
 
   var requests = List<Message>()
@@ -80,7 +85,7 @@ pub fn Live.on_verdict(edit self, event: Event, status: Status) {
 }
 
 fn Live.park(edit self, event: Event) {
-  backlog = @backlog else return
+  backlog = @backlogs.last() else return
   lane = backlog.lane_of(event.order)
 
   // A closed lane has finished its orders' history, so the verdict is out of date. The event stays
@@ -89,17 +94,30 @@ fn Live.park(edit self, event: Event) {
   if @window.settle(event) { @lanes[lane].park(event) }
 }
 
-// Tells a new worker which part of the backlog is its own.
-pub fn Live.on_join(self, lane: LaneNumber) -> Message? {
-  :assign(Work { round: 0, assignment: Assignment { backlog: try @backlog, lane }, parked_from: 0 })
+fn Live.work(self, lane: LaneNumber, round: Round) -> Work {
+  require lane < @lanes.size and round < @backlogs.size
+
+  assignment = Assignment { backlog: @backlogs[round], lane }
+  Work { round, assignment, parked_from: @lanes[lane].parked_start(round) }
 }
 
-// Closes the lane if its worker has finished everything, and otherwise sends what it asked for.
+// Gives a new worker its part of the round that opened its lane.
+pub fn Live.on_join(self, lane: LaneNumber) -> Message? {
+  :assign(@work(lane, (try @lanes.get(lane)).opened_in))
+}
+
+// Closes the lane if its worker has finished everything, and gives it the next round if it has
+// finished this one. Otherwise it sends what the worker asked for.
 pub fn Live.on_report(edit self, lane: LaneNumber, report: Report) -> Message {
   require lane < @lanes.size and report.finished_count <= @lanes[lane].parked.size
 
-  @lanes[lane].on_report(report.fetch.round, report.finished_count)
-  if @lanes[lane].is_closed { return :close(lane, report.fetch.round) }
+  round = report.fetch.round
+  @lanes[lane].on_report(round, report.finished_count)
+  if @lanes[lane].is_closed { return :close(lane, round) }
+  if round < @lanes[lane].last_round() and report.finished_count == @lanes[lane].parked_end(round) {
+    return :assign(@work(lane, round + 1))
+  }
+
   :parked(lane, @lanes[lane].read_parked(report.fetch))
 }
 

@@ -16,11 +16,11 @@ fn report(finished_count: Size) -> Report {
   Report { finished_count, fetch: Fetch { from: finished_count, limit: 8 } }
 }
 
-test "the log is cut once, and only ahead of the consumer" {
+test "the log is cut only ahead of the consumer" {
   var live = Live.new()
   expect not live.split(0, 2) and live.on_join(0) is none
 
-  expect live.split(10, 2) and not live.split(20, 2)
+  expect live.split(10, 2) and not live.split(10, 2)
   expect live.wake(0s) == [Message.fetch(:live, Fetch { from: 10, limit: 8 })]
   assignment = Assignment { backlog: Backlog { start: 0, cut: 10, lane_count: 2 }, lane: 1 }
   expect live.on_join(1) == Message.assign(Work { round: 0, assignment, parked_from: 0 })
@@ -61,4 +61,28 @@ test "a verdict that was overtaken by closing parks nothing, and the store is as
   live.on_verdict(old_order, :early)
   expect live.lanes[1].parked.is_empty()
   expect live.wake(1s).has(:check(old_order))
+}
+
+test "a lane gets a second backlog once it has finished what was parked before that cut" {
+  var live = split_with([old_order])
+  live.on_verdict(old_order, :early)
+  expect live.split(20, 2)
+
+  expect live.on_report(1, report(0)) is :parked(1, batch) and batch.entries[0].event == old_order
+
+  assignment = Assignment { backlog: Backlog { start: 11, cut: 20, lane_count: 2 }, lane: 1 }
+  expect live.on_report(1, report(1))
+    == Message.assign(Work { round: 1, assignment, parked_from: 1 })
+
+  last_report = Report { finished_count: 1, fetch: Fetch { from: 1, limit: 8, round: 1 } }
+  expect live.on_report(1, last_report) == Message.close(1, 1)
+}
+
+test "a worker that joins starts with the round that opened its lane" {
+  var live = split_with([])
+  expect live.on_report(1, report(0)) == Message.close(1, 0)
+  expect live.split(20, 2) and live.split(30, 2)
+
+  expect live.on_join(0) is some(:assign(work)) and work.round == 0
+  expect live.on_join(1) is some(:assign(work)) and work.round == 1
 }

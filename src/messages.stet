@@ -24,8 +24,8 @@ pub type Message =
   | join(LaneNumber)                  // A new worker asks the live lane for work.
   | assign(Work)                      // The live lane answers.
   | report(LaneNumber, Report)        // A worker asks the live lane for parked events.
-  | parked(LaneNumber, Batch)         // The live lane answers with some,
-  | close(LaneNumber, Round)          // or says that the lane closed in that round.
+  | parked(LaneNumber, Batch)         // The live lane sends some, assigns the next round,
+  | close(LaneNumber, Round)          // or says that the lane is closed.
 
 pub fn Message.recipient(self) -> Node {
   match self {

@@ -46,7 +46,7 @@ pub fn simulate_sale(
     delays: delays.measure(arrivals, cut, effect_times),
     snapshots: timeline?.snapshots else [],
     effect_count: cluster.store.orders.effects.size,
-    backlog: cluster.live.backlog,
+    backlog: cluster.live.backlogs.first(),
     share: cluster.store.share,
     fault_counts: simulation.fault_counts,
   }

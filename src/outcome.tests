@@ -61,7 +61,7 @@ fn plain_snapshot(cluster: Cluster, arrivals: [Arrival], now: Duration) -> Snaps
     if is_unsettled { live_lag = max(live_lag, now - arrivals[at].at) }
   }
 
-  backlog = cluster.live.backlog else return Snapshot { at: now, live_lag }
+  backlog = cluster.live.backlogs.last() else return Snapshot { at: now, live_lag }
   open_lanes = cluster.live.lanes.filter(lane => not lane.is_closed)
   left = Set.of(cluster.log[..backlog.cut]).difference(Set.of(cluster.store.orders.effects))
   Snapshot {
@@ -103,7 +103,7 @@ test "the timeline has the rows that a plain observer would take" {
   var rows = List.filled(1, Snapshot { at: 0s, live_lag: 0s })
   while not simulation.is_over() {
     earlier = simulation.now
-    was_split = simulation.cluster.live.backlog is not none
+    was_split = not simulation.cluster.live.backlogs.is_empty()
     were_open = open_lane_count(simulation.cluster)
     oldest = simulation.cluster.live.window.checkpoint()
     simulation.step()
@@ -116,7 +116,7 @@ test "the timeline has the rows that a plain observer would take" {
       rows.push(Snapshot { at: row * 3s, live_lag: 0s })
     }
 
-    if not was_split and simulation.cluster.live.backlog is not none {
+    if not was_split and not simulation.cluster.live.backlogs.is_empty() {
       rows.push(Snapshot { at: now, live_lag: now - arrivals[oldest].at })
     }
 
@@ -151,7 +151,7 @@ test "the delays and counts are those that a plain observer would measure" {
   expect outcome.delays.old_orders == plain_summary(old_delays)
   expect outcome.delays.new_orders == plain_summary(new_delays)
   expect outcome.effect_count == 2000
-  expect outcome.backlog == simulation.cluster.live.backlog
+  expect outcome.backlog == simulation.cluster.live.backlogs.first()
   expect outcome.share == simulation.cluster.store.share
   expect outcome.fault_counts == simulation.fault_counts
 }

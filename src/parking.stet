@@ -1,20 +1,19 @@
-// Why a new order is never parked. None of this runs.
+// Why an order is never parked unless a cut skipped one of its entries. None of this runs.
 //
 // The live lane asks about an event only when it has settled every earlier entry of that order. So
-// the event's predecessor has taken effect, or was left in the backlog, or was parked itself, which
-// leads back to the backlog too. Only an order with a backlog can be told that it's early.
+// the event's predecessor has taken effect, or was left in a backlog, or was parked itself, which
+// leads back to a backlog too. Only an order with a backlog can be told that it's early.
 import ./events { Event, OrderId }
 import ./log { is_in_sequence }
 import ./messages { Message }
 import ./orders { is_predecessor_done }
-import ./safety { Facts, is_live_sound }
+import ./safety { Facts, is_live_sound, is_skipped }
 import ./window { Window }
 
-// The live lane skipped one of this order's entries at the cut.
+// The live lane skipped one of this order's entries at a cut.
 pub spec fn has_backlog(facts: Facts, order: OrderId) -> Bool {
-  backlog = facts.backlog else return false
   any position, event in facts.log {
-    backlog.start <= position < backlog.cut and event.order == order
+    is_skipped(facts, position, facts.backlogs.size) and event.order == order
   }
 }
 

@@ -7,22 +7,15 @@ import ./log { Assignment, is_assigned, is_in_sequence }
 import ./messages { Message }
 import ./orders { is_predecessor_done }
 import ./provenance { worker_quotes_log }
-import ./safety { Facts, is_live_sound, is_worker_sound }
+import ./safety { Facts, are_cuts_sound, is_for_lane, is_live_sound, is_worker_sound }
 import ./window { Window }
 import ./worker { Worker }
 
-// The live lane had finished all that's before the backlog when it made the cut.
-pub spec fn is_done_before_backlog(facts: Facts) -> Bool {
-  backlog = facts.backlog else return true
-  backlog.start < backlog.cut and every position, event in facts.log {
-    if position < backlog.start { facts.effects.has(event) }
-  }
-}
-
 pub spec fn is_batch_assigned(message: Message, facts: Facts) -> Bool {
   :batch(:worker(lane), batch) = message else return true
-  facts.backlog is some(backlog)
-    and every entry in batch.entries { is_assigned(entry, Assignment { backlog, lane }) }
+  batch.round < facts.backlogs.size and every entry in batch.entries {
+    is_assigned(entry, Assignment { backlog: facts.backlogs[batch.round], lane })
+  }
 }
 
 pub spec fn holds_only_assigned(worker: Worker) -> Bool {
@@ -33,20 +26,30 @@ pub spec fn holds_only_assigned(worker: Worker) -> Bool {
   }
 }
 
-// The event's predecessor has taken effect, or is in the backlog, or is one of the first `count` of
-// these parked events.
-spec fn is_predecessor_ahead(facts: Facts, event: Event, parked: [Event], count: Int) -> Bool {
-  backlog = facts.backlog else return false
+// The event's predecessor has taken effect, or is in the log before `cut`, or is one of the first
+// `count` of these parked events.
+spec fn is_predecessor_ahead(
+  facts: Facts,
+  event: Event,
+  cut: Int,
+  parked: [Event],
+  count: Int,
+) -> Bool {
   is_predecessor_done(facts.effects, event)
-    or (any position, earlier in facts.log {
-      backlog.start <= position < backlog.cut and earlier.precedes(event)
-    })
+    or (any position, earlier in facts.log { position < cut and earlier.precedes(event) })
     or any at, earlier in parked { at < count and earlier.precedes(event) }
 }
 
+// No parked event waits for a later round's backlog.
 pub spec fn is_parked_in_sequence(facts: Facts) -> Bool {
   every lane in facts.lanes {
-    every at, event in lane.parked { is_predecessor_ahead(facts, event, lane.parked, at) }
+    every round, backlog in facts.backlogs {
+      every at, event in lane.parked {
+        if at < lane.parked_end(round) {
+          is_predecessor_ahead(facts, event, backlog.cut, lane.parked, at)
+        }
+      }
+    }
   }
 }
 
@@ -57,27 +60,24 @@ pub spec fn is_timely(message: Message, facts: Facts) -> Bool {
 
 pub spec fn is_parked_by_order(facts: Facts) -> Bool {
   every number, lane in facts.lanes {
-    every event in lane.parked {
-      facts.backlog is some(backlog) and backlog.lane_of(event.order) == number
-    }
+    every event in lane.parked { is_for_lane(facts, event, number) }
   }
 }
 
 // What the live lane is working on can go at the end of its lane's parked events.
 pub proof fn oldest_may_be_parked(window: Window, facts: Facts, event: Event) {
-  require window.quotes(facts.log), is_live_sound(window, facts), is_parked_by_order(facts)
-  require facts.lanes.size == (facts.backlog?.lane_count else 0)
+  require window.quotes(facts.log), is_live_sound(window, facts), are_cuts_sound(facts)
   claim if is_in_sequence(facts.log)
       and window.is_working_on(event)
-      and facts.backlog is some(backlog) {
+      and facts.backlogs.last() is some(backlog) {
     parked = facts.lanes[backlog.lane_of(event.order)].parked
-    is_predecessor_ahead(facts, event, parked, parked.size)
+    is_predecessor_ahead(facts, event, backlog.cut, parked, parked.size)
   }
 }
 
 pub proof fn oldest_is_ready(worker: Worker, facts: Facts) {
   require is_worker_sound(worker, facts), worker_quotes_log(worker, facts)
-  require holds_only_assigned(worker), is_done_before_backlog(facts), is_parked_by_order(facts)
+  require holds_only_assigned(worker), are_cuts_sound(facts), is_parked_by_order(facts)
   claim if is_in_sequence(facts.log) and is_parked_in_sequence(facts) {
     every event: Event {
       if worker.window.is_working_on(event) { is_predecessor_done(facts.effects, event) }

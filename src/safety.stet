@@ -5,70 +5,117 @@
 import ./events { Event }
 import ./lane { Lane }
 import ./log { Assignment, Backlog, is_complete }
-import ./messages { Message }
+import ./messages { Message, Work }
 import ./orders { is_predecessor_done }
 import ./window { Window }
 import ./worker { Worker }
 
 // The saved state that messages speak of.
-pub spec data Facts { log: List<Event>, effects: List<Event>, backlog: Backlog?, lanes: List<Lane> }
+pub spec data Facts {
+  log: List<Event>,
+  effects: List<Event>,
+  backlogs: List<Backlog>,
+  lanes: List<Lane>,
+}
 
-pub spec fn is_backlog_done(facts: Facts, lane: Int) -> Bool {
-  backlog = facts.backlog else return false
-  backlog.cut <= facts.log.size and every position, event in facts.log {
-    if backlog.start <= position < backlog.cut and backlog.lane_of(event.order) == lane {
-      facts.effects.has(event)
-    }
+pub spec fn is_for_lane(facts: Facts, event: Event, lane: Int) -> Bool {
+  facts.lanes.size > 0 and event.order % facts.lanes.size == lane
+}
+
+// The lane's orders have taken effect up to this position in the log.
+pub spec fn is_log_done(facts: Facts, lane: Int, end: Int) -> Bool {
+  end <= facts.log.size and every position, event in facts.log {
+    if position < end and is_for_lane(facts, event, lane) { facts.effects.has(event) }
   }
 }
 
-// The lane's backlog has taken effect, and so have its first `count` parked events.
-pub spec fn has_finished(facts: Facts, lane: Int, count: Int) -> Bool {
+// The lane's first `count` parked events have taken effect.
+pub spec fn is_parked_done(facts: Facts, lane: Int, count: Int) -> Bool {
   0 <= lane < facts.lanes.size
     and count <= facts.lanes[lane].parked.size
-    and is_backlog_done(facts, lane)
     and every at, event in facts.lanes[lane].parked {
       if at < count { facts.effects.has(event) }
     }
 }
 
+// All that the lane was given before this round has taken effect.
+pub spec fn may_start(facts: Facts, lane: Size, round: Size) -> Bool {
+  lane < facts.lanes.size
+    and round < facts.backlogs.size
+    and is_log_done(facts, lane, facts.backlogs[round].start)
+    and is_parked_done(facts, lane, facts.lanes[lane].parked_start(round))
+}
+
+// The lane's backlogs have taken effect up to this round's, and so have its first `count` parked
+// events.
+pub spec fn has_finished(facts: Facts, lane: Size, round: Size, count: Int) -> Bool {
+  round < facts.backlogs.size
+    and is_log_done(facts, lane, facts.backlogs[round].cut)
+    and is_parked_done(facts, lane, count)
+}
+
+// The work is what the live lane has on record for its lane and round, which may start.
+spec fn is_due(facts: Facts, work: Work) -> Bool {
+  lane = work.assignment.lane
+  may_start(facts, lane, work.round)
+    and work.assignment.backlog == facts.backlogs[work.round]
+    and work.parked_from == facts.lanes[lane].parked_start(work.round)
+}
+
 pub spec fn is_true(message: Message, facts: Facts) -> Bool {
   match message {
     :fetch(:live, fetch) => fetch.assignment is none
-    :fetch(:worker(lane), fetch) => facts.backlog is some(backlog)
-      and fetch.assignment == Assignment { backlog, lane }
+    :fetch(:worker(lane), fetch) => fetch.round < facts.backlogs.size
+      and fetch.assignment == Assignment { backlog: facts.backlogs[fetch.round], lane }
     :batch(:live, batch) => is_complete(batch, facts.log, none)
-    :batch(:worker(lane), batch) =>
-      facts.backlog is some(backlog) and is_complete(batch, facts.log, Assignment { backlog, lane })
+    :batch(:worker(lane), batch) => batch.round < facts.backlogs.size
+      and is_complete(batch, facts.log, Assignment { backlog: facts.backlogs[batch.round], lane })
     :verdict(_, event, :done) => facts.effects.has(event)
     :verdict(_, event, :ready) | :apply(:live, event) => is_predecessor_done(facts.effects, event)
-    :assign(work) => facts.backlog == work.assignment.backlog
-    :report(lane, report) =>
-      report.fetch.assignment is none and has_finished(facts, lane, report.finished_count)
-    :parked(lane, batch) =>
-      lane < facts.lanes.size and is_complete(batch, facts.lanes[lane].parked, none)
-    :close(lane, _) => lane < facts.lanes.size and facts.lanes[lane].is_closed
+    :assign(work) => is_due(facts, work)
+    :report(lane, report) => report.fetch.assignment is none
+      and has_finished(facts, lane, report.fetch.round, report.finished_count)
+    :parked(lane, batch) => lane < facts.lanes.size
+      and batch.round < facts.backlogs.size
+      and batch.next <= max(batch.from, facts.lanes[lane].parked_end(batch.round))
+      and is_complete(batch, facts.lanes[lane].parked, none)
+
+    // If a cut has reopened the lane since, its new worker starts in a later round.
+    :close(lane, round) => lane < facts.lanes.size
+      and round < facts.backlogs.size
+      and (facts.lanes[lane].is_closed or round < facts.lanes[lane].opened_in)
 
     // These promise nothing. In particular, an early event may be ready by now.
     :check(_) | :apply(:worker(_), _) | :verdict(_, _, :early) | :join(_) => true
   }
 }
 
-// The live lane has left this event to a catch-up lane.
-pub spec fn is_handed_over(facts: Facts, position: Int, event: Event) -> Bool {
-  backlog = facts.backlog else return false
-  backlog.start <= position < backlog.cut or any lane in facts.lanes { lane.parked.has(event) }
+// One of the first `count` cuts skipped this position.
+pub spec fn is_skipped(facts: Facts, position: Int, count: Int) -> Bool {
+  any round, backlog in facts.backlogs { round < count and backlog.start <= position < backlog.cut }
+}
+
+// The live lane left this event to a catch-up lane in one of the first `count` rounds.
+pub spec fn is_handed_over(facts: Facts, position: Int, event: Event, count: Size) -> Bool {
+  is_skipped(facts, position, count) or any number, lane in facts.lanes {
+    is_for_lane(facts, event, number)
+      and any at, parked in lane.parked { at < lane.parked_start(count) and parked == event }
+  }
 }
 
 pub spec fn is_live_sound(window: Window, facts: Facts) -> Bool {
   window.next <= facts.log.size
+    and (every backlog in facts.backlogs {
+      backlog.cut <= window.next
+        and every slot in window.slots { backlog.cut <= slot.entry.position }
+    })
     and (every slot in window.slots {
       if slot.is_cleared { is_predecessor_done(facts.effects, slot.entry.event) }
     })
     and every position, event in facts.log {
       facts.effects.has(event)
         or window.owes(position, event)
-        or is_handed_over(facts, position, event)
+        or is_handed_over(facts, position, event, facts.backlogs.size)
     }
 }
 
@@ -76,19 +123,18 @@ pub spec fn is_live_sound(window: Window, facts: Facts) -> Bool {
 pub spec fn is_worker_sound(worker: Worker, facts: Facts) -> Bool {
   lane = worker.lane
   if lane >= facts.lanes.size { return false }
-  match worker.stage {
+  facts.lanes[lane].opened_in <= worker.round < facts.backlogs.size and match worker.stage {
     :joining => true
-    :backlog(work) => {
-      assignment = work.assignment
-      backlog = assignment.backlog
-      assignment.lane == lane and facts.backlog == backlog and every position, event in facts.log {
-        if backlog.start <= position < backlog.cut and backlog.lane_of(event.order) == lane {
+    :backlog(work) => work.assignment.lane == lane
+      and work.round == worker.round
+      and is_due(facts, work)
+      and every position, event in facts.log {
+        if is_for_lane(facts, event, lane) {
           facts.effects.has(event) or worker.window.owes(position, event)
         }
       }
-    }
-    :parked => is_backlog_done(facts, lane)
-      and worker.window.next <= facts.lanes[lane].parked.size
+    :parked => is_log_done(facts, lane, facts.backlogs[worker.round].cut)
+      and worker.window.next <= facts.lanes[lane].parked_end(worker.round)
       and every at, event in facts.lanes[lane].parked {
         facts.effects.has(event) or worker.window.owes(at, event)
       }
@@ -96,23 +142,41 @@ pub spec fn is_worker_sound(worker: Worker, facts: Facts) -> Bool {
   }
 }
 
-// The cut is inside the log, and a closed lane has finished everything that it was given.
+// The backlogs are inside the log, one after another. All that's before one had taken effect, or
+// been handed over, by the time of its cut.
+pub spec fn are_cuts_sound(facts: Facts) -> Bool {
+  every round, backlog in facts.backlogs {
+    backlog.start < backlog.cut <= facts.log.size
+      and backlog.lane_count == facts.lanes.size
+      and (every earlier in 0..round { facts.backlogs[earlier].cut <= backlog.start })
+      and every position, event in facts.log {
+        if position < backlog.start {
+          facts.effects.has(event) or is_handed_over(facts, position, event, round)
+        }
+      }
+  }
+}
+
+// A closed lane has finished everything that it was given, and so had one that has reopened.
 pub spec fn are_lanes_sound(facts: Facts) -> Bool {
-  (if facts.backlog is some(backlog) { backlog.cut <= facts.log.size } else { true })
-    and every number, lane in facts.lanes {
-      if lane.is_closed { has_finished(facts, number, lane.parked.size) }
-    }
+  every number, lane in facts.lanes {
+    lane.last_round() == facts.backlogs.size - 1
+      and may_start(facts, number, lane.opened_in)
+      and if lane.is_closed {
+        has_finished(facts, number, lane.last_round(), lane.parked.size)
+      }
+  }
 }
 
 pub proof fn closed_lanes_left_nothing(facts: Facts) {
-  require are_lanes_sound(facts), facts.lanes.size == (facts.backlog?.lane_count else 0)
+  require are_cuts_sound(facts), are_lanes_sound(facts)
   require every lane in facts.lanes { lane.is_closed }
   claim every position, event in facts.log {
-    if is_handed_over(facts, position, event) { facts.effects.has(event) }
+    if is_handed_over(facts, position, event, facts.backlogs.size) { facts.effects.has(event) }
   } by {
-    if facts.backlog is some(backlog) {
-      lane = backlog.lane_of(event.order)
-      prove has_finished(facts, lane, facts.lanes[lane].parked.size)
+    if not facts.lanes.is_empty() {
+      lane = event.order % facts.lanes.size
+      prove has_finished(facts, lane, facts.backlogs.size - 1, facts.lanes[lane].parked.size)
     }
   }
 }

@@ -221,7 +221,10 @@ test "the log is cut on time, or as soon as the live lane is back" {
   var simulation = Simulation.new(arrivals, setup, random.new(1))
   simulation.down_until[:consumer(:live)] = back_at
 
-  while simulation.cluster.live.backlog is none and not simulation.is_over() { simulation.step() }
+  while simulation.cluster.live.backlogs.is_empty() and not simulation.is_over() {
+    simulation.step()
+  }
+
   expect simulation.now == cut_at
 }
 

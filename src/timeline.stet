@@ -50,7 +50,7 @@ pub fn Timeline.observe(edit self, cluster: Cluster, now: Duration) {
     @next_at += @interval
   }
 
-  if @backlog_left is none and cluster.live.backlog is some(backlog) {
+  if @backlog_left is none and cluster.live.backlogs.first() is some(backlog) {
     skipped = cluster.log[backlog.start..backlog.cut]
     @backlog_left = Set.of(skipped.filter(event => cluster.store.orders.status(event) is not :done))
 
