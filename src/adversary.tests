@@ -54,6 +54,12 @@ fn Adversary.step(edit self) {
   }
 }
 
+// Cuts at the end of the log, or just short of it.
+fn Adversary.cut_again(edit self) {
+  size = @cluster.log.size
+  @cluster.split(@rng.between(max(size - 2, 0), size), @cluster.workers.size)
+}
+
 // With no more faults, the cluster has to finish.
 fn Adversary.relent(edit self) {
   for _ in 0..300 {
@@ -68,7 +74,8 @@ fn Adversary.relent(edit self) {
   expect @cluster.is_caught_up()
 }
 
-fn play(seed: Int) -> Cluster {
+// After the first cut, each step has this chance of another.
+fn play(seed: Int, cut_chance: F64) -> Cluster {
   var rng = random.new(seed)
   cluster = Cluster.new(rng.between(1, 99))
   split_step = rng.below(200)
@@ -79,6 +86,12 @@ fn play(seed: Int) -> Cluster {
     if step == split_step {
       cut = adversary.rng.between(0, adversary.cluster.log.size)
       adversary.cluster.split(cut, adversary.rng.between(1, 3))
+    }
+
+    if cut_chance > 0.0
+        and not adversary.cluster.workers.is_empty()
+        and adversary.rng.chance(cut_chance) {
+      adversary.cut_again()
     }
 
     adversary.step()
@@ -92,11 +105,25 @@ fn play(seed: Int) -> Cluster {
 
 test "the rules hold whatever the network does and whoever crashes" (seed: Int) {
   set_time_limit(120s)
-  _ = play(seed)
+  _ = play(seed, 0.0)
 }
 
 test "the adversary often gets as far as parking" {
   set_time_limit(120s)
-  runs = List.filled_by(200, seed => play(seed))
+  runs = List.filled_by(200, seed => play(seed, 0.0))
   expect runs.count(cluster => cluster.live.lanes.any(lane => not lane.parked.is_empty())) >= 50
+}
+
+test "the rules hold through any number of cuts" (seed: Int) {
+  set_time_limit(120s)
+  _ = play(seed, each(0.005, 0.05))
+}
+
+test "the adversary often reopens a lane, and often parks in more than one round" {
+  set_time_limit(120s)
+  runs = List.filled_by(200, seed => play(seed, 0.005).live.lanes)
+  expect runs.count(lanes => lanes.any(lane => lane.opened_in > 0)) >= 50
+  expect runs.count(
+    lanes => lanes.any(lane => lane.parked_ends.any(end => 0 < end < lane.parked.size))
+  ) >= 50
 }

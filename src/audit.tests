@@ -7,6 +7,32 @@ fn has_predecessor_done(effects: [Event], event: Event) -> Bool {
   event.number == 1 or effects.has(Event { ..event, number: event.number - 1 })
 }
 
+// A worker has nothing in hand from one part of its lane's work until the parts before it are done.
+fn check_turns(cluster: Cluster, number: Size) {
+  lane = cluster.live.lanes[number]
+  worker = cluster.workers[number]
+  var is_earlier_work_done = true, parked_from = 0
+  for round, backlog in cluster.live.backlogs {
+    parked_to = lane.parked_ends.get(round) else lane.parked.size
+    for (events, from, to, is_parked) in [
+      (cluster.log[..], backlog.start, backlog.cut, false),
+      (lane.parked[..], parked_from, parked_to, true),
+    ] {
+      if (worker.stage is :parked) == is_parked
+          and worker.window.slots.any(slot => from <= slot.entry.position < to) {
+        expect is_earlier_work_done
+      }
+
+      own = events[from..to].filter(event => event.order % cluster.workers.size == number)
+      if own.any(event => not cluster.store.orders.effects.has(event)) {
+        is_earlier_work_done = false
+      }
+    }
+
+    parked_from = parked_to
+  }
+}
+
 // These hold after every step.
 pub fn check_safety(cluster: Cluster) {
   effects = cluster.store.orders.effects
@@ -22,11 +48,11 @@ pub fn check_safety(cluster: Cluster) {
 
   backlog = cluster.live.backlogs.last() else return
   before_cut = cluster.log[..backlog.cut]
+  skipped = cluster.live.backlogs.flat_map(given => copy cluster.log[given.start..given.cut])
   for number, lane in cluster.live.lanes {
-    for event in lane.parked {
-      expect before_cut.any(earlier => earlier.order == event.order)
-    }
+    for event in lane.parked { expect skipped.any(earlier => earlier.order == event.order) }
 
+    check_turns(cluster, number)
     if cluster.workers[number].stage is :retired { expect lane.is_closed }
     if not lane.is_closed { continue }
     for event in lane.parked { expect effects.has(event) }
