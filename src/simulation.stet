@@ -40,7 +40,18 @@ pub data Faults {
 // The log has to reach `cut` by `at`.
 pub data Plan { at: Duration, cut: Position, lane_count: LaneCount }
 
-pub data Setup { capacity: Capacity, share: SharePercent, faults: Faults, plan: Plan? }
+pub type MaxLag = Duration where 1s <= it <= 8760h, "must be from 1s to 8760h, which is a year"
+
+// Cuts after the log's newest entry, whenever the live lane is this far behind.
+pub data LagRule { max_lag: MaxLag, lane_count: LaneCount }
+
+pub data Setup {
+  capacity: Capacity,
+  share: SharePercent,
+  faults: Faults,
+  plan: Plan?,
+  lag_rule: LagRule? = none,
+}
 
 pub data FaultCounts { lost: Size = 0, repeated: Size = 0, late: Size = 0, crashes: Size = 0 }
 
@@ -159,10 +170,22 @@ fn Simulation.running_consumers(self) -> List<Consumer> {
   consumers
 }
 
+// Returns how long the live lane's oldest unsettled entry has been in the log.
+pub fn live_lag(cluster: Cluster, arrivals: [Arrival], now: Duration) -> Duration {
+  oldest = cluster.live.window.checkpoint()
+  if oldest < cluster.log.size { now - arrivals[oldest].at } else { 0s }
+}
+
 fn Simulation.tick(edit self) {
   if @pending_plan is some(plan) and @now >= plan.at and @is_up(:consumer(:live)) {
     @cluster.split(plan.cut, plan.lane_count)
     @pending_plan = none
+  }
+
+  if @setup.lag_rule is some(rule)
+      and live_lag(@cluster, @arrivals, @now) >= rule.max_lag
+      and @is_up(:consumer(:live)) {
+    @cluster.split(@cluster.log.size, rule.lane_count)
   }
 
   for consumer in @running_consumers() {

@@ -1,6 +1,7 @@
 import ./audit { check_finished, check_safety }
 import ./messages { Message }
 import ./sale { Sale, Span, logged_by }
+import ./window { Window }
 
 const tiny_sale = Sale {
   rush: 1s,
@@ -364,4 +365,86 @@ test "an event after a lull waits as long as it would if the clock hadn't jumped
   jumping = total_delay_after_lulls(faults, true)
   ticking = total_delay_after_lulls(faults, false)
   expect ticking * 95 <= jumping * 100 <= ticking * 105
+}
+
+fn lag_setup(max_lag: MaxLag, lane_count: LaneCount, faults: Faults) -> Setup {
+  Setup { capacity: 10, share: 50, faults, plan: none, lag_rule: LagRule { max_lag, lane_count } }
+}
+
+// The age of the oldest entry that the live lane hasn't settled, if nothing changes until `time`.
+fn plain_lag(window: Window, arrivals: [Arrival], time: Duration) -> Duration {
+  var lag = 0s
+  for position, arrival in arrivals {
+    if position >= window.next or window.slots.any(slot => slot.entry.position == position) {
+      lag = max(lag, time - arrival.at)
+    }
+  }
+
+  lag
+}
+
+test "the log is cut exactly when the lag is at its limit, and the sale ends, through any faults" (
+  seed: Int,
+  loss_percent: Rough,
+  repeat_percent: Rough,
+  late_percent: Rough,
+  crashes: Rough,
+) {
+  set_time_limit(120s)
+  var rng = random.new(seed)
+  arrivals = Sale { ..tiny_sale, calm: each(10s, 10m) }.arrivals(edit rng)
+  max_lag = random_duration(edit rng, 1s, 4s)
+  faults = Faults { loss_percent, repeat_percent, late_percent, crashes }
+
+  var simulation = Simulation.new(arrivals, lag_setup(max_lag, rng.between(1, 4), faults), rng)
+  while not simulation.is_over() {
+    window = simulation.cluster.live.window
+    cut_count = simulation.cluster.live.backlogs.size
+    back_at = simulation.down_until.get(:consumer(:live)) else 0s
+    is_tick = simulation.agenda.peek()?.action == :tick
+    if simulation.step() is not none { check_safety(simulation.cluster) }
+
+    // The lag is at its worst just before a step.
+    now = simulation.now
+    lag = plain_lag(window, arrivals, now)
+    if back_at + 100ms <= now { expect lag <= max_lag + 100ms }
+
+    new_cuts = simulation.cluster.live.backlogs[cut_count..].map(backlog => backlog.cut)
+    is_due = is_tick and lag >= max_lag and back_at <= now
+    expect new_cuts == if is_due { List.filled(1, logged_by(arrivals, now)) } else { [] }
+  }
+
+  check_finished(simulation.cluster)
+}
+
+test "a lag of exactly the limit is cut, or as soon as the live lane is back" {
+  (back_at, cut_at) = each((0s, 2s), (20.05s, 20.1s))
+  arrivals = orders_at_once(100)
+  var simulation = Simulation.new(arrivals, lag_setup(2s, 2, Faults {}), random.new(1))
+  simulation.down_until[:consumer(:live)] = back_at
+
+  while simulation.cluster.live.backlogs.is_empty() { simulation.step() }
+  expect simulation.now == cut_at
+}
+
+test "until its second cut, a run goes as if its first had been planned" (seed: Int) {
+  set_time_limit(120s)
+  var rng = random.new(seed)
+  arrivals = tiny_sale.arrivals(edit rng)
+  setup = lag_setup(1s, 2, Faults { ..usual_faults, crashes: 2 })
+  var lagging = Simulation.new(arrivals, setup, rng)
+  while lagging.cluster.live.backlogs.is_empty() {
+    if lagging.is_over() { return }
+    lagging.step()
+  }
+
+  plan = Plan { at: lagging.now, cut: logged_by(arrivals, lagging.now), lane_count: 2 }
+  var planned = Simulation.new(arrivals, Setup { ..setup, plan, lag_rule: none }, rng)
+  while planned.cluster.live.backlogs.is_empty() { planned.step() }
+
+  while lagging.cluster.live.backlogs.size == 1 and not lagging.is_over() {
+    expect lagging.now == planned.now and lagging.cluster == planned.cluster
+    lagging.step()
+    planned.step()
+  }
 }

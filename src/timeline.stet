@@ -2,6 +2,7 @@
 import ./cluster { Cluster }
 import ./events { Event }
 import ./sale { Arrival }
+import ./simulation { live_lag }
 
 // A run holds all of its timeline's rows in memory.
 pub const max_rows = 1_000_000
@@ -61,10 +62,9 @@ pub fn Timeline.observe(edit self, cluster: Cluster, now: Duration) {
   open_lanes = cluster.live.lanes.count(lane => not lane.is_closed)
   if now < @next_at and open_lanes == @snapshots.last()?.open_lanes { return }
 
-  oldest = cluster.live.window.checkpoint()
   @add_row(Snapshot {
     at: now,
-    live_lag: if oldest < cluster.log.size { now - @arrivals[oldest].at } else { 0s },
+    live_lag: live_lag(cluster, @arrivals, now),
     backlog_count: @backlog_left?.size else 0,
     parked_count: cluster.live.lanes.sum(lane => lane.waiting_count()),
     open_lanes,
