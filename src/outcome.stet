@@ -2,23 +2,23 @@
 import random { Rng }
 import ./delays { Delays }
 import ./events { Event }
-import ./log { Backlog, Position }
+import ./log { Position }
 import ./sale { Arrival, arrive_in_sequence }
 import ./share { Share }
 import ./simulation { FaultCounts, Setup, Simulation }
-import ./timeline { Interval, Snapshot, Timeline }
+import ./timeline { Cut, Interval, Snapshot, Timeline }
 
 pub data Outcome {
   delays: Delays,
   snapshots: List<Snapshot>,
+  cuts: List<Cut>,
   effect_count: Size,
-  backlog: Backlog?,  // None if the log was never cut.
   share: Share,
   fault_counts: FaultCounts,
 }
 
 // `cut` divides old orders from new ones, even in a run that doesn't split. With no interval, the
-// run keeps no timeline.
+// run keeps no timeline, and so no list of its cuts.
 pub fn simulate_sale(
   arrivals: [Arrival],
   cut: Position,
@@ -45,8 +45,8 @@ pub fn simulate_sale(
   Outcome {
     delays: delays.measure(arrivals, cut, effect_times),
     snapshots: timeline?.snapshots else [],
+    cuts: timeline?.cuts else [],
     effect_count: cluster.store.orders.effects.size,
-    backlog: cluster.live.backlogs.first(),
     share: cluster.store.share,
     fault_counts: simulation.fault_counts,
   }

@@ -1,7 +1,8 @@
 import ./cluster { Cluster }
 import ./delays { Summary }
+import ./live { Live }
 import ./sale { Sale, logged_by }
-import ./simulation { Faults, Plan }
+import ./simulation { Faults, LagRule, Plan }
 import ./timeline { TooManyRows }
 
 const swamped = Sale {
@@ -17,6 +18,11 @@ const swamped = Sale {
 fn setup_for(cut: Position) -> Setup {
   faults = Faults { loss_percent: 2, repeat_percent: 5, late_percent: 2, crashes: 2 }
   Setup { capacity: 30, share: 50, faults, plan: Plan { at: 20s, cut, lane_count: 3 } }
+}
+
+// This cuts many times, while lanes are open and after they've closed.
+fn lag_setup() -> Setup {
+  Setup { ..setup_for(0), plan: none, lag_rule: LagRule { max_lag: 1s, lane_count: 3 } }
 }
 
 test "the timeline shows the lanes open, shrink and close one by one" {
@@ -53,17 +59,17 @@ test "the parked count falls as workers report, and not only when their lanes cl
 // What follows works the figures out again from NOTES.md, slowly, by watching a second run with the
 // same seed. It mustn't call timeline.stet or delays.stet, which it checks.
 
-fn plain_snapshot(cluster: Cluster, arrivals: [Arrival], now: Duration) -> Snapshot {
-  window = cluster.live.window
+fn plain_snapshot(cluster: Cluster, live: Live, arrivals: [Arrival], now: Duration) -> Snapshot {
+  window = live.window
   var live_lag = 0s
   for at in 0..cluster.log.size {
     is_unsettled = at >= window.next or window.slots.any(slot => slot.entry.position == at)
     if is_unsettled { live_lag = max(live_lag, now - arrivals[at].at) }
   }
 
-  backlog = cluster.live.backlogs.last() else return Snapshot { at: now, live_lag }
-  open_lanes = cluster.live.lanes.filter(lane => not lane.is_closed)
-  left = Set.of(cluster.log[..backlog.cut]).difference(Set.of(cluster.store.orders.effects))
+  open_lanes = live.lanes.filter(lane => not lane.is_closed)
+  skipped = live.backlogs.flat_map(backlog => copy cluster.log[backlog.start..backlog.cut])
+  left = Set.of(skipped).difference(Set.of(cluster.store.orders.effects))
   Snapshot {
     at: now,
     live_lag,
@@ -97,13 +103,30 @@ test "the timeline has the rows that a plain observer would take" {
   with_lulls = Sale { ..swamped, calm: 30m, calm_orders: 10 }
   arrivals = each(swamped, with_lulls).arrivals(edit rng)
   cut = logged_by(arrivals, each(15s, 20s))
-  outcome = simulate_sale(arrivals, cut, setup_for(cut), 3s, rng)
+  _ = check_timeline(arrivals, setup_for(cut), rng)
+}
 
-  var simulation = Simulation.new(arrivals, setup_for(cut), rng)
-  var rows = List.filled(1, Snapshot { at: 0s, live_lag: 0s })
+test "with many cuts, the timeline has the rows that a plain observer would take" {
+  set_time_limit(120s)
+  var rng = random.new(each(1..=3))
+  with_lulls = Sale { ..swamped, calm: 30m, calm_orders: 10 }
+  rows = check_timeline(each(swamped, with_lulls).arrivals(edit rng), lag_setup(), rng)
+
+  before_cuts = rows.chunks_by(row => row.at).filter(same => same.size == 2).map(same => same[0])
+  expect before_cuts.any(
+    row => row.open_lanes == 3 and row.backlog_count > 0 and row.parked_count > 0
+  )
+  expect before_cuts.count(row => row.open_lanes < 3) > 1
+}
+
+// Returns the rows.
+fn check_timeline(arrivals: [Arrival], setup: Setup, rng: Rng) -> List<Snapshot> {
+  outcome = simulate_sale(arrivals, 0, setup, 3s, rng)
+  var simulation = Simulation.new(arrivals, setup, rng)
+  var rows = List.filled(1, Snapshot { at: 0s, live_lag: 0s }), cuts = List<Cut>()
   while not simulation.is_over() {
     earlier = simulation.now
-    was_split = not simulation.cluster.live.backlogs.is_empty()
+    live_before = simulation.cluster.live
     were_open = open_lane_count(simulation.cluster)
     oldest = simulation.cluster.live.window.checkpoint()
     simulation.step()
@@ -116,17 +139,21 @@ test "the timeline has the rows that a plain observer would take" {
       rows.push(Snapshot { at: row * 3s, live_lag: 0s })
     }
 
-    if not was_split and not simulation.cluster.live.backlogs.is_empty() {
-      rows.push(Snapshot { at: now, live_lag: now - arrivals[oldest].at })
+    new_backlogs = simulation.cluster.live.backlogs[live_before.backlogs.size..]
+    for backlog in new_backlogs {
+      cuts.push(Cut { at: now, backlog })
+      rows.push(plain_snapshot(simulation.cluster, live_before, arrivals, now))
     }
 
     if (now > earlier and now == now.round_down(3s))
+        or not new_backlogs.is_empty()
         or open_lane_count(simulation.cluster) != were_open {
-      rows.push(plain_snapshot(simulation.cluster, arrivals, now))
+      rows.push(plain_snapshot(simulation.cluster, simulation.cluster.live, arrivals, now))
     }
   }
 
-  expect outcome.snapshots == rows
+  expect outcome.snapshots == rows and outcome.cuts == cuts
+  rows
 }
 
 test "the delays and counts are those that a plain observer would measure" {
@@ -151,7 +178,7 @@ test "the delays and counts are those that a plain observer would measure" {
   expect outcome.delays.old_orders == plain_summary(old_delays)
   expect outcome.delays.new_orders == plain_summary(new_delays)
   expect outcome.effect_count == 2000
-  expect outcome.backlog == simulation.cluster.live.backlogs.first()
+  expect outcome.cuts.map(made => made.backlog) == simulation.cluster.live.backlogs
   expect outcome.share == simulation.cluster.store.share
   expect outcome.fault_counts == simulation.fault_counts
 }
@@ -184,4 +211,19 @@ test "a timeline may have 1,000,000 rows and no more, whatever its interval" {
 test "a run with no timeline keeps no rows, however long it lasts" {
   outcome = run_with_lull(100 * 8760h, none)
   expect outcome.effect_count == 2 and outcome.snapshots.is_empty()
+}
+
+test "a cut's two rows count toward the limit" {
+  // The one event finds every message late, so the log is cut a second after it arrives.
+  faults = Faults { late_percent: 100 }
+  lag_rule = LagRule { max_lag: 1s, lane_count: 1 }
+  setup = Setup { capacity: 10, share: 50, faults, plan: none, lag_rule }
+
+  // That's 999,997 rows at intervals, two at the cut and one when the lane closes.
+  fitting = [Arrival { at: 999_996h, event: Event { order: 0, number: 1 } }]
+  outcome = simulate_sale(fitting, 0, setup, 1h, random.new(1))
+  expect outcome.snapshots.size == 1_000_000 and outcome.cuts.size == 1
+
+  too_long = [Arrival { ..fitting[0], at: 999_997h }]
+  expect simulate_sale(too_long, 0, setup, 1h, random.new(1)) fails TooManyRows {}
 }

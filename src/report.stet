@@ -36,7 +36,7 @@ fn describe_sale(sale: Sale, split: Outcome) -> Text {
   events = split.effect_count.with_noun("event", "events")
   opening = "{orders}: {events} took effect, each once and in sequence.\n"
 
-  backlog = split.backlog
+  backlog = split.cuts.first()?.backlog
     else return opening + "Nothing before the cut was waiting, so the log wasn't split.\n"
 
   workers = backlog.lane_count.with_noun("catch-up worker", "catch-up workers")

@@ -3,6 +3,7 @@ import ./delays { Delays }
 import ./log { Backlog }
 import ./share { Share }
 import ./simulation { FaultCounts }
+import ./timeline { Cut }
 
 const sample_sale = Sale {
   rush: 1h,
@@ -38,7 +39,7 @@ fn split_run() -> Outcome {
       Snapshot { at: 3h + 4m, live_lag: 0.9s, backlog_count: 0, parked_count: 5, open_lanes: 1 },
     ],
     effect_count: 4936,
-    backlog: Backlog { start: 1111, cut: 3777, lane_count: 3 },
+    cuts: [Cut { at: 2h + 3s, backlog: Backlog { start: 1111, cut: 3777, lane_count: 3 } }],
     share: share_after(30, 4000),
     fault_counts: FaultCounts { lost: 1001, repeated: 2002, late: 3003, crashes: 20 },
   }
@@ -52,7 +53,7 @@ fn single_run() -> Outcome {
     },
     snapshots: [Snapshot { at: 9h, live_lag: 8h }],
     effect_count: 4938,
-    backlog: none,
+    cuts: [],
     share: share_after(40, 0),
     fault_counts: FaultCounts { lost: 7, repeated: 8, late: 9, crashes: 10 },
   }
