@@ -1,7 +1,7 @@
 test "percentiles are by nearest rank" {
-  expect summarize([]) is none
-  expect summarize([3s]) == Summary { event_count: 1, median: 3s, p99: 3s, worst: 3s }
-  expect summarize(List.filled_by(200, n => (200 - n) * 1s))
+  expect summarize([[]]) is none
+  expect summarize([[3s]]) == Summary { event_count: 1, median: 3s, p99: 3s, worst: 3s }
+  expect summarize([List.filled_by(200, n => (n + 1) * 1s)[..]])
     == Summary { event_count: 200, median: 100s, p99: 198s, worst: 200s }
 }
 
@@ -20,5 +20,18 @@ test "an old order's later events are old too, and a repeat isn't counted" {
   expect measure(arrivals, 1, effect_times) == Delays {
     old_orders: Summary { event_count: 2, median: 41s, p99: 60s, worst: 60s },
     new_orders: Summary { event_count: 1, median: 1s, p99: 1s, worst: 1s },
+    all_orders: Summary { event_count: 3, median: 41s, p99: 60s, worst: 60s },
   }
+}
+
+test "two groups are summarized as if they were merged" (first: List<u8>, second: List<u8>) {
+  a = first.sorted().map(n => Int(n) * 1s)
+  b = second.sorted().map(n => Int(n) * 1s)
+  merged = (a + b).sorted()
+  expect summarize([a[..], b[..]]) == merged.last().map(worst => Summary {
+    event_count: merged.size,
+    median: merged[(merged.size - 1) / 2],
+    p99: merged[merged.size - merged.size / 100 - 1],
+    worst,
+  })
 }

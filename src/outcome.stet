@@ -10,6 +10,7 @@ import ./timeline { Cut, Interval, Snapshot, Timeline }
 
 pub data Outcome {
   delays: Delays,
+  dividing_cut: Position,  // Orders that began before it were counted as old.
   snapshots: List<Snapshot>,
   cuts: List<Cut>,
   effect_count: Size,
@@ -17,11 +18,12 @@ pub data Outcome {
   fault_counts: FaultCounts,
 }
 
-// `cut` divides old orders from new ones, even in a run that doesn't split. With no interval, the
-// run keeps no timeline, and so no list of its cuts.
+// `cut` divides old orders from new ones, even in a run that doesn't split. If it's none, the run's
+// own last cut does, or all orders are new. With no interval, the run keeps no timeline, and so no
+// list of its cuts.
 pub fn simulate_sale(
   arrivals: [Arrival],
-  cut: Position,
+  cut: Position?,
   setup: Setup,
   interval: Interval?,
   take rng: Rng,
@@ -42,8 +44,10 @@ pub fn simulate_sale(
   }
 
   cluster = simulation.cluster
+  dividing_cut = cut else cluster.live.backlogs.last()?.cut else 0
   Outcome {
-    delays: delays.measure(arrivals, cut, effect_times),
+    delays: delays.measure(arrivals, dividing_cut, effect_times),
+    dividing_cut,
     snapshots: timeline?.snapshots else [],
     cuts: timeline?.cuts else [],
     effect_count: cluster.store.orders.effects.size,

@@ -177,10 +177,23 @@ test "the delays and counts are those that a plain observer would measure" {
 
   expect outcome.delays.old_orders == plain_summary(old_delays)
   expect outcome.delays.new_orders == plain_summary(new_delays)
+  expect outcome.delays.all_orders == plain_summary(old_delays + new_delays)
   expect outcome.effect_count == 2000
   expect outcome.cuts.map(made => made.backlog) == simulation.cluster.live.backlogs
   expect outcome.share == simulation.cluster.store.share
   expect outcome.fault_counts == simulation.fault_counts
+}
+
+test "the last cut divides old orders from new, and with no cut all are new" {
+  var rng = random.new(1)
+  arrivals = swamped.arrivals(edit rng)
+  setup = Setup { ..lag_setup(), lag_rule: LagRule { max_lag: 5s, lane_count: 3 } }
+  outcome = simulate_sale(arrivals, none, setup, 1h, rng)
+  expect outcome.cuts.size > 1 and outcome.dividing_cut == outcome.cuts.last()?.backlog.cut
+  expect outcome.delays == simulate_sale(arrivals, outcome.dividing_cut, setup, 1h, rng).delays
+
+  uncut = simulate_sale(arrivals, none, Setup { ..setup, lag_rule: none }, 1h, rng).delays
+  expect uncut.old_orders is none and uncut.new_orders == uncut.all_orders
 }
 
 test "a lull has a row at each interval, with nothing waiting" {

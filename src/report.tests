@@ -26,7 +26,9 @@ fn split_run() -> Outcome {
     delays: Delays {
       new_orders: Summary { event_count: 1900, median: 0.7s, p99: 14.3s, worst: 25.4s },
       old_orders: Summary { event_count: 3036, median: 5m + 6s, p99: 17m + 8s, worst: 29m + 1s },
+      all_orders: Summary { event_count: 4935, median: 2m + 2s, p99: 16m + 9s, worst: 28m + 7s },
     },
+    dividing_cut: 3778,
     snapshots: [
       Snapshot { at: 1h, live_lag: 31m + 51s },
       Snapshot {
@@ -50,7 +52,9 @@ fn single_run() -> Outcome {
     delays: Delays {
       new_orders: Summary { event_count: 1901, median: 3h + 38m, p99: 4h + 5m, worst: 4h + 7m },
       old_orders: Summary { event_count: 3037, median: 2h + 33m, p99: 4h + 16m, worst: 4h + 19m },
+      all_orders: Summary { event_count: 4937, median: 2h + 51m, p99: 4h + 12m, worst: 4h + 18m },
     },
+    dividing_cut: 3779,
     snapshots: [Snapshot { at: 9h, live_lag: 8h }],
     effect_count: 4938,
     cuts: [],
