@@ -72,7 +72,7 @@ fn run(options: Options) -> Text {
 
   split = simulate_sale(arrivals, cut, setup, options.every, rng)
   single = simulate_sale(arrivals, cut, Setup { ..setup, plan: none }, none, rng)
-  report.render(sale, split, single)
+  report.render(sale, split, single, :plan)
 }
 
 fn main() -> u8 {

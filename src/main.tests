@@ -175,6 +175,7 @@ test "every option reaches the run that it describes" with scenarios {
     given,
     simulate_sale(arrivals, 310, with_split, 8s, rng),
     simulate_sale(arrivals, 310, one_lane, none, rng),
+    :plan,
   )
   expect expected.contains("to 5 catch-up workers") and expected.contains("Its share is 35%")
 

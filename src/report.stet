@@ -3,18 +3,20 @@ import unicode
 import ./delays { Summary }
 import ./outcome { Outcome }
 import ./sale { Sale }
-import ./timeline { Snapshot }
+import ./timeline { Cut, Snapshot }
 
 const bar_width = 30
 
+// What decided when to cut.
+pub type Trigger = plan | lag
+
 // `single` is the same sale with one consumer and no split.
-pub fn render(sale: Sale, split: Outcome, single: Outcome) -> Text {
-  sections: List<Text> = [
-    describe_sale(sale, split),
-    timeline_table(split.snapshots),
-    delay_table(split, single),
-    describe_faults(split),
-  ]
+pub fn render(sale: Sale, split: Outcome, single: Outcome, trigger: Trigger) -> Text {
+  var sections: List<Text> = [describe_sale(sale, split, trigger)]
+  if trigger is :lag and not split.cuts.is_empty() { sections.push(cut_table(split.cuts)) }
+  sections.push(timeline_table(split.snapshots))
+  sections.push(delay_table(split, single, trigger))
+  sections.push(describe_faults(split))
   sections.join("\n")
 }
 
@@ -31,21 +33,47 @@ fn short_duration(duration: Duration) -> Text {
   "{seconds / 3600}h {(seconds / 60 % 60).zero_pad(2)}m"
 }
 
-fn describe_sale(sale: Sale, split: Outcome) -> Text {
+fn describe_sale(sale: Sale, split: Outcome, trigger: Trigger) -> Text {
   orders = (sale.rush_orders + sale.calm_orders).with_noun("order", "orders")
   events = split.effect_count.with_noun("event", "events")
   opening = "{orders}: {events} took effect, each once and in sequence.\n"
 
   backlog = split.cuts.first()?.backlog
-    else return opening + "Nothing before the cut was waiting, so the log wasn't split.\n"
+    else return opening + match trigger {
+      :plan => "Nothing before the cut was waiting, so the log wasn't split.\n"
+      :lag => "The live lag never reached --max-lag, so the log wasn't split.\n"
+    }
+
+  handed_over = match trigger {
+    :plan => "skipped from position {backlog.start.with_commas()} to the cut at "
+      + "{backlog.cut.with_commas()}, and left that"
+    :lag => {
+      cuts = split.cuts.size.with_noun("cut", "cuts")
+      entry_count = split.cuts.sum(made => made.backlog.cut - made.backlog.start)
+      "made {cuts}, and left {entry_count.with_noun("entry", "entries")}"
+    }
+  }
 
   workers = backlog.lane_count.with_noun("catch-up worker", "catch-up workers")
   contested = split.share.contested_turns.with_noun("turn", "turns")
   opening
-    + "The live lane skipped from position {backlog.start.with_commas()} to the cut at "
-    + "{backlog.cut.with_commas()}, and left that to {workers}.\n"
+    + "The live lane {handed_over} to {workers}.\n"
     + "Catch-up work got {split.share.catch_up_turns.with_commas()} of the {contested} "
     + "that both sides wanted. Its share is {split.share.percent}%.\n"
+}
+
+fn cut_table(cuts: [Cut]) -> Text {
+  var rows: List<List<Text>> = [["Cut", "time", "from", "to"]]
+  for index, made in cuts {
+    rows.push([
+      (index + 1).with_commas(),
+      clock_time(made.at),
+      made.backlog.start.with_commas(),
+      made.backlog.cut.with_commas(),
+    ])
+  }
+
+  unicode.format_table(rows, [:right, :right, :right, :right])
 }
 
 fn timeline_table(snapshots: [Snapshot]) -> Text {
@@ -70,14 +98,21 @@ fn bar(mark: Str, count: Size, most: Size) -> Text {
   if count == 0 { "" } else { mark.repeat((count * bar_width).ceil_div(most)) }
 }
 
-fn delay_table(split: Outcome, single: Outcome) -> Text {
-  rows: List<List<Text>> = [
+fn delay_table(split: Outcome, single: Outcome, trigger: Trigger) -> Text {
+  var rows: List<List<Text>> = [
     ["Delays", "events", "median", "99%", "worst"],
     delay_row("New orders, split", split.delays.new_orders),
     delay_row("New orders, one lane", single.delays.new_orders),
     delay_row("Old orders, split", split.delays.old_orders),
     delay_row("Old orders, one lane", single.delays.old_orders),
   ]
+
+  // Old and new move with the last cut, so only these rows compare fairly between runs.
+  if trigger is :lag {
+    rows.push(delay_row("All orders, split", split.delays.all_orders))
+    rows.push(delay_row("All orders, one lane", single.delays.all_orders))
+  }
+
   unicode.format_table(rows, [:left, :right, :right, :right, :right])
 }
 

@@ -64,7 +64,7 @@ fn single_run() -> Outcome {
 }
 
 test "each figure is printed in its own place, from the run that it describes" {
-  expect render(sample_sale, split_run(), single_run()) == """
+  expect render(sample_sale, split_run(), single_run(), :plan) == """
     1,234 orders: 4,936 events took effect, each once and in sequence.
     The live lane skipped from position 1,111 to the cut at 3,777, and left that to 3 catch-up workers.
     Catch-up work got 1,200 of the 4,000 turns that both sides wanted. Its share is 30%.
@@ -79,6 +79,36 @@ test "each figure is printed in its own place, from the run that it describes" {
     New orders, one lane   1,901  3h 38m   4h 05m   4h 07m
     Old orders, split      3,036  5m 06s  17m 08s  29m 01s
     Old orders, one lane   3,037  2h 33m   4h 16m   4h 19m
+
+    Faults: 20 crashes, and 1,001 lost, 2,002 repeated and 3,003 late messages.
+
+    """
+}
+
+test "a run that cut on its lag lists its cuts, adds up their entries, and ends with all orders" {
+  second = Cut { at: 12h + 7s, backlog: Backlog { start: 9000, cut: 10_500, lane_count: 3 } }
+  split = Outcome { ..split_run(), cuts: split_run().cuts + [second] }
+  expect render(sample_sale, split, single_run(), :lag) == """
+    1,234 orders: 4,936 events took effect, each once and in sequence.
+    The live lane made 2 cuts, and left 4,166 entries to 3 catch-up workers.
+    Catch-up work got 1,200 of the 4,000 turns that both sides wanted. Its share is 30%.
+
+    Cut      time   from      to
+      1   2:00:03  1,111   3,777
+      2  12:00:07  9,000  10,500
+
+       Time  live lag  lanes     backlog #  parked +
+    1:00:00   31m 51s  live              0         0
+    2:00:03      2.7s  live + 3      2,400       600  ########################++++++
+    3:04:00      0.9s  live + 1          0         5  +
+
+    Delays                events  median      99%    worst
+    New orders, split      1,900    0.7s    14.3s    25.4s
+    New orders, one lane   1,901  3h 38m   4h 05m   4h 07m
+    Old orders, split      3,036  5m 06s  17m 08s  29m 01s
+    Old orders, one lane   3,037  2h 33m   4h 16m   4h 19m
+    All orders, split      4,935  2m 02s  16m 09s  28m 07s
+    All orders, one lane   4,937  2h 51m   4h 12m   4h 18m
 
     Faults: 20 crashes, and 1,001 lost, 2,002 repeated and 3,003 late messages.
 
