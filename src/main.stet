@@ -5,10 +5,12 @@ import system { unquoted_line }
 import ./log { LaneCount, Position }
 import ./outcome { simulate_sale }
 import ./report
-import ./sale { EventsPerOrder, OrderCount, Percent, Sale, Span, logged_by, max_events }
+import ./sale { Arrival, EventsPerOrder, OrderCount, Percent, Sale, Span, logged_by, max_events }
 import ./share { SharePercent }
-import ./simulation { Capacity, CrashCount, Faults, LossPercent, Plan, Setup }
+import ./simulation { Capacity, CrashCount, Faults, LagRule, LossPercent, MaxLag, Plan, Setup }
 import ./timeline { Interval, TooManyRows, max_rows }
+
+const default_split_at = 3h
 
 // Simulates a swamped order log that is split into a live lane and catch-up lanes.
 data Options {
@@ -20,8 +22,9 @@ data Options {
   events: EventsPerOrder = 4,        // events in each order
   gap: Span = 30m,                   // the longest time between an order's events
   capacity: Capacity = 50,           // events a second that the order store can apply
-  split_at: Span = 3h,               // when to cut the log
+  split_at: Span?,                   // when to cut the log (10800s by default)
   cut: Position?,                    // where to cut it, if not after its newest event
+  max_lag: MaxLag?,                  // instead, cut whenever the live lane is this far behind
   workers: LaneCount = 3,            // catch-up lanes, with a worker for each
   share: SharePercent = 50,          // catch-up work's percent of the turns that both sides want
   loss: LossPercent = 1,             // percent of messages that are lost
@@ -30,11 +33,24 @@ data Options {
   crashes: CrashCount = 20,          // crashes to try; the report may count fewer if a node is down
   every: Interval = 30m,             // time between the timeline's rows
 }
+  where max_lag is none or (split_at is none and cut is none),
+    "--max-lag can't be given with --split-at or --cut"
 
 Options is cli.Cli
 
 type TooManyEvents { event_count: Size }
 type CutPastEnd { log_size: Size }
+
+// With --max-lag, no cut is planned.
+fn planned_cut(options: Options, arrivals: [Arrival]) -> Plan? {
+  if options.max_lag is not none { return none }
+
+  at = options.split_at else default_split_at
+  log_size = logged_by(arrivals, at)
+  cut = options.cut else log_size
+  if cut > log_size { fail CutPastEnd { log_size } }
+  Plan { at, cut, lane_count: options.workers }
+}
 
 fn run(options: Options) -> Text {
   claim (fails TooManyEvents)
@@ -56,10 +72,6 @@ fn run(options: Options) -> Text {
   var rng = random.new(options.seed)
   arrivals = sale.arrivals(edit rng)
 
-  log_size = logged_by(arrivals, options.split_at)
-  cut = options.cut else log_size
-  if cut > log_size { fail CutPastEnd { log_size } }
-
   faults = Faults {
     loss_percent: options.loss,
     repeat_percent: options.repeats,
@@ -67,12 +79,14 @@ fn run(options: Options) -> Text {
     crashes: options.crashes,
   }
 
-  plan = Plan { at: options.split_at, cut, lane_count: options.workers }
-  setup = Setup { capacity: options.capacity, share: options.share, faults, plan }
+  plan = planned_cut(options, arrivals)
+  lag_rule = options.max_lag.map(max_lag => LagRule { max_lag, lane_count: options.workers })
+  one_lane = Setup { capacity: options.capacity, share: options.share, faults, plan: none }
+  with_cuts = Setup { ..one_lane, plan, lag_rule }
 
-  split = simulate_sale(arrivals, cut, setup, options.every, rng)
-  single = simulate_sale(arrivals, cut, Setup { ..setup, plan: none }, none, rng)
-  report.render(sale, split, single, :plan)
+  split = simulate_sale(arrivals, plan?.cut, with_cuts, options.every, rng)
+  single = simulate_sale(arrivals, split.dividing_cut, one_lane, none, rng)
+  report.render(sale, split, single, if lag_rule is none { :plan } else { :lag })
 }
 
 fn main() -> u8 {
@@ -83,7 +97,7 @@ fn main() -> u8 {
         + "and the limit is {max_events.with_commas()}"
       CutPastEnd(cut) => "--cut is past the log's end, which is {cut.log_size} at --split-at"
       TooManyRows(_) => "the timeline needs more than the limit of {max_rows.with_commas()} rows, "
-        + "so make --every longer"
+        + "so make {if options.max_lag is none { "--every" } else { "--every or --max-lag" }} longer"
     }
 
     return cli.report(cli.invalid("lanes", unquoted_line(message)))

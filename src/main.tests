@@ -293,3 +293,233 @@ test "--help says that the report may count fewer crashes" with scenarios {
     expect lines.any(line => line.contains("--crashes") and line.contains("may count fewer"))
   })
 }
+
+test "--max-lag is refused with --split-at or --cut, whatever their values" with scenarios {
+  arguments = each(
+    "--max-lag 5m --split-at 3h",
+    "--cut 0 --max-lag 5m",
+    "--split-at 0s --cut 1 --max-lag 5m --rush-orders 10000000",
+  )
+  with_tool(() => {
+    expect run_command(arguments) == CommandResult {
+      exit_code: 2,
+      stderr: "lanes: --max-lag can't be given with --split-at or --cut (see --help)\n",
+    }
+  })
+}
+
+test "--max-lag is from 1s to 8760h" with scenarios {
+  (inside, outside) = each(("1s", "999ms"), ("8760h", "31536001s"))
+  with_tool(() => {
+    expect run_command("--rush-orders 1 --calm-orders 0 --max-lag {inside}").exit_code == 0
+    expect run_command("--max-lag {outside}") == CommandResult {
+      exit_code: 2,
+      stderr: "lanes: --max-lag: must be from 1s to 8760h, which is a year (see --help)\n",
+    }
+  })
+}
+
+test "the limits on events and rows hold with --max-lag" with scenarios {
+  long_sale = "--rush-orders 10 --calm-orders 1 --calm 8760h --every 1s"
+  with_tool(() => {
+    expect run_command("--rush-orders 10000000 --max-lag 5m") == sale_refusal("40,320,000")
+    expect run_command("{long_sale} --max-lag 5m") == CommandResult {
+      exit_code: 2,
+      stderr: "lanes: the timeline needs more than the limit of 1,000,000 rows, "
+        + "so make --every or --max-lag longer (see --help)\n",
+    }
+  })
+}
+
+test "--help gives the time that --split-at has by default" with scenarios {
+  with_tool(() => {
+    expect run_command("--help").stdout
+      .contains("the log ({default_split_at.seconds()}s by default)")
+  })
+}
+
+test "a lag that never reaches the limit leaves the log whole" with scenarios {
+  arguments = "--rush 1m --rush-orders 100 --calm 5m --calm-orders 100 --gap 30s --crashes 0 "
+    + "--max-lag 50s --every 2m"
+  with_tool(() => {
+    expect run_command(arguments) == CommandResult {
+      stdout: """
+        200 orders: 800 events took effect, each once and in sequence.
+        The live lag never reached --max-lag, so the log wasn't split.
+
+           Time  live lag  lanes  backlog #  parked +
+        0:00:00      0.0s  live           0         0
+        0:02:00      0.0s  live           0         0
+        0:04:00      0.0s  live           0         0
+        0:06:00      0.0s  live           0         0
+
+        Delays                events  median   99%  worst
+        New orders, split        800    0.3s  1.5s   2.2s
+        New orders, one lane     800    0.3s  1.5s   2.2s
+        Old orders, split          0       -     -      -
+        Old orders, one lane       0       -     -      -
+        All orders, split        800    0.3s  1.5s   2.2s
+        All orders, one lane     800    0.3s  1.5s   2.2s
+
+        Faults: 0 crashes, and 80 lost, 138 repeated and 66 late messages.
+
+        """,
+    }
+  })
+}
+
+test "a burst is cut when its lag reaches the limit" with scenarios {
+  arguments = "--rush 0s --rush-orders 2000 --calm-orders 0 --events 2 --gap 0s --repeats 0 "
+    + "--workers 2 --crashes 0 --max-lag 30s --every 1m"
+  with_tool(() => {
+    expect run_command(arguments) == CommandResult {
+      stdout: """
+        2,000 orders: 4,000 events took effect, each once and in sequence.
+        The live lane made 1 cut, and left 3,495 entries to 2 catch-up workers.
+        Catch-up work got 0 of the 0 turns that both sides wanted. Its share is 50%.
+
+        Cut     time  from     to
+          1  0:00:30   505  4,000
+
+           Time  live lag  lanes     backlog #  parked +
+        0:00:00      0.0s  live              0         0
+        0:00:30     30.0s  live              0         0
+        0:00:30      0.0s  live + 2      3,493         0  ##############################
+        0:01:00      0.0s  live + 2      2,465         0  ######################
+        0:02:00      0.0s  live + 2        623         0  ######
+        0:02:18      0.0s  live + 1         18         0  #
+        0:02:20      0.0s  live              0         0
+
+        Delays                events  median     99%   worst
+        New orders, split          0       -       -       -
+        New orders, one lane       0       -       -       -
+        Old orders, split      4,000  1m 14s  2m 17s  2m 20s
+        Old orders, one lane   4,000  2m 09s  4m 28s  4m 31s
+        All orders, split      4,000  1m 14s  2m 17s  2m 20s
+        All orders, one lane   4,000  2m 09s  4m 28s  4m 31s
+
+        Faults: 0 crashes, and 135 lost, 0 repeated and 153 late messages.
+
+        """,
+    }
+  })
+}
+
+test "new orders go on past a cut that the lag set off" with scenarios {
+  arguments = "--rush 10s --rush-orders 800 --calm 5m --calm-orders 300 --gap 5s --crashes 2 "
+    + "--max-lag 40s --every 1m"
+  with_tool(() => {
+    expect run_command(arguments) == CommandResult {
+      stdout: """
+        1,100 orders: 4,400 events took effect, each once and in sequence.
+        The live lane made 1 cut, and left 3,109 entries to 3 catch-up workers.
+        Catch-up work got 238 of the 477 turns that both sides wanted. Its share is 50%.
+
+        Cut     time  from     to
+          1  0:00:42   266  3,375
+
+           Time  live lag  lanes     backlog #  parked +
+        0:00:00      0.0s  live              0         0
+        0:00:42     40.0s  live              0         0
+        0:00:42      0.0s  live + 3      3,045         0  ##############################
+        0:01:00      0.3s  live + 3      2,422        16  ########################+
+        0:01:57      0.0s  live + 2        107        15  ##+
+        0:01:59      0.5s  live + 1         66         5  #+
+        0:02:00      0.6s  live + 1         60         5  #+
+        0:02:05      0.3s  live              0         0
+        0:03:00      0.2s  live              0         0
+        0:04:00      0.4s  live              0         0
+        0:05:00      0.3s  live              0         0
+
+        Delays                events  median     99%   worst
+        New orders, split      1,072    0.3s    1.6s    3.2s
+        New orders, one lane   1,072  2m 07s  3m 28s  3m 32s
+        Old orders, split      3,328  1m 11s  1m 42s  1m 43s
+        Old orders, one lane   3,328  2m 10s  3m 48s  3m 50s
+        All orders, split      4,400   59.9s  1m 41s  1m 43s
+        All orders, one lane   4,400  2m 09s  3m 48s  3m 50s
+
+        Faults: 2 crashes, and 187 lost, 368 repeated and 180 late messages.
+
+        """,
+    }
+  })
+}
+
+test "one entry that's slow to get through is cut" with scenarios {
+  arguments = "--rush 0s --rush-orders 1 --calm-orders 0 --events 1 --workers 1 --loss 70 "
+    + "--repeats 0 --crashes 0 --max-lag 2s --every 1m"
+  with_tool(() => {
+    expect run_command(arguments) == CommandResult {
+      stdout: """
+        1 order: 1 event took effect, each once and in sequence.
+        The live lane made 1 cut, and left 1 entry to 1 catch-up worker.
+        Catch-up work got 0 of the 0 turns that both sides wanted. Its share is 50%.
+
+        Cut     time  from  to
+          1  0:00:02     0   1
+
+           Time  live lag  lanes     backlog #  parked +
+        0:00:00      0.0s  live              0         0
+        0:00:02      2.0s  live              0         0
+        0:00:02      0.0s  live + 1          1         0  ##############################
+        0:00:59      0.0s  live              0         0
+        0:01:00      0.0s  live              0         0
+
+        Delays                events  median    99%  worst
+        New orders, split          0       -      -      -
+        New orders, one lane       0       -      -      -
+        Old orders, split          1   29.3s  29.3s  29.3s
+        Old orders, one lane       1    5.2s   5.2s   5.2s
+        All orders, split          1   29.3s  29.3s  29.3s
+        All orders, one lane       1    5.2s   5.2s   5.2s
+
+        Faults: 0 crashes, and 168 lost, 0 repeated and 0 late messages.
+
+        """,
+    }
+  })
+}
+
+test "a live lane that's down at the limit cuts when it's back" with scenarios {
+  arguments = "--seed 3 --rush 1m --rush-orders 100 --calm 2m --calm-orders 100 --gap 20s "
+    + "--crashes 1 --max-lag 12s --every 30s"
+  with_tool(() => {
+    expect run_command(arguments) == CommandResult {
+      stdout: """
+        200 orders: 800 events took effect, each once and in sequence.
+        The live lane made 1 cut, and left 110 entries to 3 catch-up workers.
+        Catch-up work got 1 of the 3 turns that both sides wanted. Its share is 50%.
+
+        Cut     time  from   to
+          1  0:01:10   243  353
+
+           Time  live lag  lanes     backlog #  parked +
+        0:00:00      0.0s  live              0         0
+        0:00:30      0.0s  live              0         0
+        0:01:00      7.1s  live              0         0
+        0:01:10     17.2s  live              0         0
+        0:01:10      0.0s  live + 3        106         0  ##############################
+        0:01:12      0.7s  live + 2         18         1  ######+
+        0:01:13      0.0s  live + 1          3         2  #+
+        0:01:14      1.0s  live              0         0
+        0:01:30      1.3s  live              0         0
+        0:02:00      1.2s  live              0         0
+        0:02:30      0.1s  live              0         0
+        0:03:00      0.6s  live              0         0
+        0:03:30      0.1s  live              0         0
+
+        Delays                events  median    99%  worst
+        New orders, split        376    0.3s   2.0s   2.3s
+        New orders, one lane     376    0.3s   3.1s   7.4s
+        Old orders, split        424    0.3s  16.5s  17.7s
+        Old orders, one lane     424    0.6s  16.8s  17.5s
+        All orders, split        800    0.3s  16.2s  17.7s
+        All orders, one lane     800    0.3s  16.7s  17.5s
+
+        Faults: 1 crash, and 39 lost, 90 repeated and 50 late messages.
+
+        """,
+    }
+  })
+}
