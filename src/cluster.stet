@@ -2,6 +2,7 @@
 // and they can be called in any order. Nodes learn about each other only from messages.
 must only panic explicitly
 
+import ./cutting { cut_is_sound, cut_keeps_what_was_true }
 import ./events { Event, OrderId }
 import ./live { Live }
 import ./log { LaneCount, LaneNumber, Position, is_in_sequence, read_batch }
@@ -14,8 +15,8 @@ import ./readiness {
   oldest_may_be_parked,
 }
 import ./safety {
-  Facts, are_lanes_sound, closed_lanes_left_nothing, is_live_sound, is_true, is_worker_sound,
-  are_cuts_sound,
+  Facts, are_cuts_sound, are_lanes_sound, closed_lanes_left_nothing, is_live_sound, is_log_done,
+  is_parked_done, is_true, is_worker_sound, parked_before,
 }
 import ./share { SharePercent }
 import ./store { Store }
@@ -109,8 +110,13 @@ pub fn Cluster.split(edit self, cut: Position, lane_count: LaneCount) {
   require cut <= @log.size
   require @live.lanes.is_empty() or lane_count == @live.lanes.size
 
+  spec before = facts(@log, @store, @live)
+  spec window = @live.window
   if not @live.split(cut, lane_count) { return }
+
   round = @live.backlogs.size - 1
+  proof cut_is_sound(before, facts(@log, @store, @live), @live.backlogs[round], window)
+  proof cut_keeps_what_was_true(before, facts(@log, @store, @live), @live.backlogs[round])
   @workers = List.filled_by(lane_count, lane => {
     if @live.lanes[lane].opened_in == round { Worker.new(lane, round) } else { @workers[lane] }
   })
@@ -161,6 +167,9 @@ pub fn Cluster.deliver(edit self, id: MessageId, now: Duration) {
 
       // Parking only adds to a lane, so what was true of it still is.
       prove every _, other in @network.in_flight { is_true(other, facts(@log, @store, @live)) }
+      prove if is_in_sequence(@log) { is_parked_in_sequence(facts(@log, @store, @live)) }
+      prove are_cuts_sound(facts(@log, @store, @live))
+      prove every worker in @workers { is_worker_sound(worker, facts(@log, @store, @live)) }
     }
     :join(lane) => if @live.on_join(lane) is some(answer) { @network.send(answer) }
     :report(lane, report) => {
@@ -169,13 +178,25 @@ pub fn Cluster.deliver(edit self, id: MessageId, now: Duration) {
       // Taking the messages in flight apart from the answer keeps the proof quick.
       prove is_true(answer, facts(@log, @store, @live))
       prove every _, other in @network.in_flight { is_true(other, facts(@log, @store, @live)) }
+      prove if is_in_sequence(@log) { is_parked_in_sequence(facts(@log, @store, @live)) }
+      prove are_cuts_sound(facts(@log, @store, @live))
+      prove every worker in @workers { is_worker_sound(worker, facts(@log, @store, @live)) }
       @network.send(answer)
     }
 
     :assign(work) => @workers[work.assignment.lane].on_assign(work)
-    :batch(:worker(lane), batch) => @workers[lane].on_batch(batch, now)
-    :verdict(:worker(lane), event, status) => @workers[lane].on_verdict(event, status)
-    :parked(lane, batch) => @workers[lane].on_parked(batch, now)
+    :batch(:worker(lane), batch) => {
+      @workers[lane].on_batch(batch, now)
+      prove is_worker_sound(@workers[lane], facts(@log, @store, @live))
+    }
+    :verdict(:worker(lane), event, status) => {
+      @workers[lane].on_verdict(event, status)
+      prove is_worker_sound(@workers[lane], facts(@log, @store, @live))
+    }
+    :parked(lane, batch) => {
+      @workers[lane].on_parked(batch, now)
+      prove is_worker_sound(@workers[lane], facts(@log, @store, @live))
+    }
     :close(lane, round) => @workers[lane].on_close(round)
   }
 
@@ -284,5 +305,24 @@ pub proof fn closed_lane_has_nothing_left(cluster: Cluster, lane: LaneNumber) {
 pub proof fn worker_retires_only_when_closed(cluster: Cluster) {
   claim every lane, worker in cluster.workers {
     if worker.stage is :retired { cluster.live.lanes[lane].is_closed }
+  }
+}
+
+// A worker holds only one part of its lane's work, and the parts before that have taken effect.
+pub proof fn lane_takes_its_work_in_order(cluster: Cluster, number: LaneNumber) {
+  require number < cluster.workers.size
+
+  spec worker = cluster.workers[number]
+  spec lane = cluster.live.lanes[number]
+  spec backlog = cluster.live.backlogs[worker.round]
+  spec state = facts(cluster.log, cluster.store, cluster.live)
+  claim match worker.stage {
+    :backlog(_) => is_log_done(state, number, backlog.start)
+      and is_parked_done(state, number, parked_before(lane, worker.round))
+      and every slot in worker.window.slots { slot.entry.position < backlog.cut }
+    :parked => is_log_done(state, number, backlog.cut) and every slot in worker.window.slots {
+      slot.entry.position < parked_before(lane, worker.round + 1)
+    }
+    :joining | :retired => worker.window.slots.is_empty()
   }
 }

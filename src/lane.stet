@@ -44,8 +44,19 @@ pub fn Lane.read_parked(self, fetch: Fetch) -> Batch {
   read_batch(@parked[..@parked_end(fetch.round)], fetch)
 }
 
+// The lane is open in the round after `earlier`'s last, and has all that it had then.
+pub spec fn Lane.follows(self, earlier: Lane) -> Bool {
+  not @is_closed
+    and @parked == earlier.parked
+    and @finished_count == earlier.finished_count
+    and @parked_ends == earlier.parked_ends + [earlier.parked.size]
+    and @opened_in == if earlier.is_closed { @parked_ends.size } else { earlier.opened_in }
+}
+
 // A cut has given the lane another backlog.
 pub fn Lane.start_round(edit self) {
+  claim @follows(old self)
+
   @parked_ends.push(@parked.size)
   if @is_closed { @opened_in = @last_round() }
   @is_closed = false

@@ -30,6 +30,22 @@ pub fn Live.new() -> Live { Live {} }
 // false if there's nothing to leave.
 pub fn Live.split(edit self, cut: Position, lane_count: LaneCount) -> Bool {
   require @lanes.is_empty() or lane_count == @lanes.size
+  claim result == (cut > (old @window).checkpoint())
+  claim if result {
+    @window == Window.new(cut)
+      and @backlogs
+        == old @backlogs + [Backlog { start: (old @window).checkpoint(), cut, lane_count }]
+      and @lanes.size == lane_count
+      and every number, lane in @lanes {
+        if (old @lanes).is_empty() {
+          lane == Lane.new()
+        } else {
+          lane.follows((old @lanes)[number])
+        }
+      }
+  } else {
+    self == old self
+  }
 
   start = @window.checkpoint()
   if cut <= start { return false }

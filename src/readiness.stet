@@ -7,7 +7,9 @@ import ./log { Assignment, is_assigned, is_in_sequence }
 import ./messages { Message }
 import ./orders { is_predecessor_done }
 import ./provenance { worker_quotes_log }
-import ./safety { Facts, are_cuts_sound, is_for_lane, is_live_sound, is_worker_sound }
+import ./safety {
+  Facts, are_cuts_sound, is_for_lane, is_live_sound, is_worker_sound, parked_before,
+}
 import ./window { Window }
 import ./worker { Worker }
 
@@ -45,7 +47,7 @@ pub spec fn is_parked_in_sequence(facts: Facts) -> Bool {
   every lane in facts.lanes {
     every round, backlog in facts.backlogs {
       every at, event in lane.parked {
-        if at < lane.parked_end(round) {
+        if at < parked_before(lane, round + 1) {
           is_predecessor_ahead(facts, event, backlog.cut, lane.parked, at)
         }
       }

@@ -22,6 +22,13 @@ pub spec fn is_for_lane(facts: Facts, event: Event, lane: Int) -> Bool {
   facts.lanes.size > 0 and event.order % facts.lanes.size == lane
 }
 
+// How many events had been parked for the lane when this round started. For a round that's still to
+// come, that's all of them so far.
+pub spec fn parked_before(lane: Lane, round: Int) -> Int {
+  if round <= 0 { return 0 }
+  if round <= lane.parked_ends.size { lane.parked_ends[round - 1] } else { lane.parked.size }
+}
+
 // The lane's orders have taken effect up to this position in the log.
 pub spec fn is_log_done(facts: Facts, lane: Int, end: Int) -> Bool {
   end <= facts.log.size and every position, event in facts.log {
@@ -39,17 +46,17 @@ pub spec fn is_parked_done(facts: Facts, lane: Int, count: Int) -> Bool {
 }
 
 // All that the lane was given before this round has taken effect.
-pub spec fn may_start(facts: Facts, lane: Size, round: Size) -> Bool {
-  lane < facts.lanes.size
-    and round < facts.backlogs.size
+pub spec fn may_start(facts: Facts, lane: Int, round: Int) -> Bool {
+  0 <= lane < facts.lanes.size
+    and 0 <= round < facts.backlogs.size
     and is_log_done(facts, lane, facts.backlogs[round].start)
-    and is_parked_done(facts, lane, facts.lanes[lane].parked_start(round))
+    and is_parked_done(facts, lane, parked_before(facts.lanes[lane], round))
 }
 
 // The lane's backlogs have taken effect up to this round's, and so have its first `count` parked
 // events.
-pub spec fn has_finished(facts: Facts, lane: Size, round: Size, count: Int) -> Bool {
-  round < facts.backlogs.size
+pub spec fn has_finished(facts: Facts, lane: Int, round: Int, count: Int) -> Bool {
+  0 <= round < facts.backlogs.size
     and is_log_done(facts, lane, facts.backlogs[round].cut)
     and is_parked_done(facts, lane, count)
 }
@@ -59,7 +66,7 @@ spec fn is_due(facts: Facts, work: Work) -> Bool {
   lane = work.assignment.lane
   may_start(facts, lane, work.round)
     and work.assignment.backlog == facts.backlogs[work.round]
-    and work.parked_from == facts.lanes[lane].parked_start(work.round)
+    and work.parked_from == parked_before(facts.lanes[lane], work.round)
 }
 
 pub spec fn is_true(message: Message, facts: Facts) -> Bool {
@@ -77,7 +84,7 @@ pub spec fn is_true(message: Message, facts: Facts) -> Bool {
       and has_finished(facts, lane, report.fetch.round, report.finished_count)
     :parked(lane, batch) => lane < facts.lanes.size
       and batch.round < facts.backlogs.size
-      and batch.next <= max(batch.from, facts.lanes[lane].parked_end(batch.round))
+      and batch.next <= max(batch.from, parked_before(facts.lanes[lane], batch.round + 1))
       and is_complete(batch, facts.lanes[lane].parked, none)
 
     // If a cut has reopened the lane since, its new worker starts in a later round.
@@ -96,10 +103,10 @@ pub spec fn is_skipped(facts: Facts, position: Int, count: Int) -> Bool {
 }
 
 // The live lane left this event to a catch-up lane in one of the first `count` rounds.
-pub spec fn is_handed_over(facts: Facts, position: Int, event: Event, count: Size) -> Bool {
+pub spec fn is_handed_over(facts: Facts, position: Int, event: Event, count: Int) -> Bool {
   is_skipped(facts, position, count) or any number, lane in facts.lanes {
     is_for_lane(facts, event, number)
-      and any at, parked in lane.parked { at < lane.parked_start(count) and parked == event }
+      and any at, parked in lane.parked { at < parked_before(lane, count) and parked == event }
   }
 }
 
@@ -129,12 +136,12 @@ pub spec fn is_worker_sound(worker: Worker, facts: Facts) -> Bool {
       and work.round == worker.round
       and is_due(facts, work)
       and every position, event in facts.log {
-        if is_for_lane(facts, event, lane) {
+        if position < work.assignment.backlog.cut and is_for_lane(facts, event, lane) {
           facts.effects.has(event) or worker.window.owes(position, event)
         }
       }
     :parked => is_log_done(facts, lane, facts.backlogs[worker.round].cut)
-      and worker.window.next <= facts.lanes[lane].parked_end(worker.round)
+      and worker.window.next <= parked_before(facts.lanes[lane], worker.round + 1)
       and every at, event in facts.lanes[lane].parked {
         facts.effects.has(event) or worker.window.owes(at, event)
       }
@@ -160,10 +167,10 @@ pub spec fn are_cuts_sound(facts: Facts) -> Bool {
 // A closed lane has finished everything that it was given, and so had one that has reopened.
 pub spec fn are_lanes_sound(facts: Facts) -> Bool {
   every number, lane in facts.lanes {
-    lane.last_round() == facts.backlogs.size - 1
+    lane.parked_ends.size == facts.backlogs.size - 1
       and may_start(facts, number, lane.opened_in)
       and if lane.is_closed {
-        has_finished(facts, number, lane.last_round(), lane.parked.size)
+        has_finished(facts, number, lane.parked_ends.size, lane.parked.size)
       }
   }
 }

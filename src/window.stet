@@ -60,6 +60,7 @@ pub spec fn Window.is_working_on(self, event: Event) -> Bool {
 pub fn Window.checkpoint(self) -> Position {
   claim result <= @next
   claim every slot in @slots { result <= slot.entry.position }
+  claim result == @next or any slot in @slots { result == slot.entry.position }
 
   var oldest = @next
   for slot in @slots { oldest = min(oldest, slot.entry.position) }

@@ -8,7 +8,7 @@ import ./log { Batch, Fetch, LaneNumber, Round }
 import ./messages { Message, Report, Work }
 import ./provenance { lanes_quote_log, message_quotes_log, worker_quotes_log }
 import ./readiness { holds_only_assigned }
-import ./safety { Facts, are_lanes_sound, is_true, is_worker_sound }
+import ./safety { Facts, are_cuts_sound, are_lanes_sound, is_true, is_worker_sound }
 import ./window { Window, retry_interval }
 
 pub type Stage =
@@ -32,7 +32,7 @@ pub fn Worker.new(lane: LaneNumber, round: Round) -> Worker { Worker { lane, rou
 pub fn Worker.wake(edit self, now: Duration) -> List<Message> {
   // Whatever the rest of the cluster is like, a sound worker stays sound and tells the truth.
   claim every facts: Facts {
-    if are_lanes_sound(facts) and is_worker_sound(old self, facts) {
+    if are_cuts_sound(facts) and are_lanes_sound(facts) and is_worker_sound(old self, facts) {
       is_worker_sound(self, facts) and every request in result { is_true(request, facts) }
     }
   }
