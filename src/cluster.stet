@@ -81,6 +81,9 @@ pub type Cluster {
   // Nothing but an arrival changes the log, and that only adds to it.
   claim every method except [append] { @log == old @log }
 
+  // The live lane never goes back on what it has settled or skipped.
+  claim every method { (old @live.window).checkpoint() <= @live.window.checkpoint() }
+
   // Only a turn moves the share's counts.
   claim every method except [take_turn] { @store.share == old @store.share }
 
@@ -109,6 +112,7 @@ pub fn Cluster.append(edit self, event: Event) {
 pub fn Cluster.split(edit self, cut: Position, lane_count: LaneCount) {
   require cut <= @log.size
   require @live.lanes.is_empty() or lane_count == @live.lanes.size
+  claim @live.window.checkpoint() >= cut
 
   spec before = facts(@log, @store, @live)
   spec window = @live.window

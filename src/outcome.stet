@@ -3,7 +3,7 @@ import random { Rng }
 import ./delays { Delays }
 import ./events { Event }
 import ./log { Position }
-import ./sale { Arrival, arrive_in_sequence }
+import ./sale { Arrival, are_oldest_first, arrive_in_sequence }
 import ./share { Share }
 import ./simulation { FaultCounts, Setup, Simulation }
 import ./timeline { Cut, Interval, Snapshot, Timeline }
@@ -28,13 +28,15 @@ pub fn simulate_sale(
   interval: Interval?,
   take rng: Rng,
 ) -> Outcome {
-  proved require arrive_in_sequence(arrivals)
+  proved require arrive_in_sequence(arrivals), are_oldest_first(arrivals)
   claim if interval is none { succeeds and result.snapshots.is_empty() }
 
   var simulation = Simulation.new(arrivals, setup, rng)
   var effect_times = Map<Event, Duration>()
   var timeline = interval.map(gap => Timeline.new(arrivals, gap))
   loop {
+    invariant simulation.will_tick_in_time()
+
     if edit timeline is some(rows) { rows.observe(simulation.cluster, simulation.now) }
     if simulation.is_over() { break }
 

@@ -42,6 +42,13 @@ pub spec fn arrive_in_sequence(arrivals: [Arrival]) -> Bool {
   }
 }
 
+// None is before the start of the sale, or before one that's listed earlier.
+pub spec fn are_oldest_first(arrivals: [Arrival]) -> Bool {
+  every position, arrival in arrivals {
+    0s <= arrival.at and every earlier in 0..position { arrivals[earlier].at <= arrival.at }
+  }
+}
+
 pub fn random_duration(edit rng: Rng, shortest: Span, longest: Span) -> Duration {
   require shortest <= longest
   claim shortest <= result <= longest
@@ -52,7 +59,7 @@ pub fn random_duration(edit rng: Rng, shortest: Span, longest: Span) -> Duration
 // Returns what the log will hold, and when each event reaches it.
 pub fn Sale.arrivals(self, edit rng: Rng) -> List<Arrival> {
   proved require @event_count() <= max_events
-  claim arrive_in_sequence(result)
+  claim arrive_in_sequence(result) and are_oldest_first(result)
 
   // Each event is logged once or twice, so the limit on events limits the log.
   claim @event_count() <= result.size <= 2 * @event_count()
@@ -60,6 +67,7 @@ pub fn Sale.arrivals(self, edit rng: Rng) -> List<Arrival> {
   var arrivals = List<Arrival>()
   for order in 0..@rush_orders + @calm_orders {
     invariant order * @events_per_order <= arrivals.size <= 2 * order * @events_per_order
+    invariant every arrival in arrivals { 0s <= arrival.at }
 
     placed_at = if order < @rush_orders {
       random_duration(edit rng, 0s, @rush)
@@ -94,10 +102,12 @@ fn Sale.add_order(
   edit rng: Rng,
 ) {
   claim if arrive_in_sequence(old arrivals) { arrive_in_sequence(arrivals) }
+  claim every arrival in arrivals { (old arrivals).has(arrival) or placed_at <= arrival.at }
   claim @events_per_order <= arrivals.size - (old arrivals).size <= 2 * @events_per_order
 
   var at = placed_at
   for number in 1..=@events_per_order {
+    invariant placed_at <= at
     invariant number == 1 or any earlier in arrivals {
       earlier.event.order == order and earlier.event.number == number - 1 and earlier.at <= at
     }

@@ -1,12 +1,14 @@
 // Drives a cluster through a sale on a simulated clock, over a network that delays, loses and
 // repeats messages, while nodes crash. The same seed gives the same run.
+part lagging
+
 import random { Rng }
 import ./cluster { Cluster }
 import ./events { Event }
 import ./log { LaneCount, Position, is_in_sequence }
 import ./messages { Consumer, Node }
 import ./network { MessageId }
-import ./sale { Arrival, Percent, arrive_in_sequence, random_duration }
+import ./sale { Arrival, Percent, are_oldest_first, arrive_in_sequence, random_duration }
 import ./share { SharePercent }
 
 const shortest_delay = 20ms
@@ -87,6 +89,16 @@ pub type Simulation {
   claim arrive_in_sequence(@arrivals)
   claim is_in_sequence(@cluster.log)
 
+  // The clock passes nothing that's booked. lagging.stet builds on that.
+  claim are_oldest_first(@arrivals)
+  claim is_heap(@agenda.items(), is_sooner)
+  claim every appointment in @agenda.items() { @now <= appointment.at }
+  claim every method { @setup == old @setup and @arrivals == old @arrivals }
+  claim every method except [step] { @now == old @now }
+  claim every method except [step, tick] {
+    if (old self).will_tick_in_time() { @will_tick_in_time() }
+  }
+
   // The count of crashes grows by the number of running nodes that go down. That leaves out the
   // clock's last instant, after 36,000 years, when a downtime would end as it began.
   claim every method {
@@ -102,7 +114,8 @@ spec fn down_count(down_until: Map<Node, Duration>, time: Duration) -> Int {
 }
 
 pub fn Simulation.new(arrivals: [Arrival], setup: Setup, take rng: Rng) -> Simulation {
-  proved require arrive_in_sequence(arrivals)
+  proved require arrive_in_sequence(arrivals), are_oldest_first(arrivals)
+  claim result.will_tick_in_time()
 
   event_count = Set.of(arrivals.map(arrival => arrival.event)).size
   var crash_points = List<Size>()
@@ -134,6 +147,12 @@ pub fn Simulation.is_over(self) -> Bool {
 // Moves the clock to the next thing that happens, and makes it happen. Returns the event that took
 // effect, if one did.
 pub fn Simulation.step(edit self) -> ignorable Event? {
+  proved require @will_tick_in_time()
+  claim @will_tick_in_time()
+
+  // The lag is within its limit until the step, when it's at its worst, and after it.
+  claim (old self).is_within_lag_at(@now) and @is_within_lag_at(@now)
+
   appointment = @agenda.pop(is_sooner) else panic("there's always another tick")
   @now = appointment.at
   while @arrivals.get(@cluster.log.size) is some(arrival) and arrival.at <= @now {
@@ -153,6 +172,8 @@ pub fn Simulation.step(edit self) -> ignorable Event? {
 }
 
 fn Simulation.book(edit self, at: Duration, action: Action) {
+  proved require @now <= at
+
   @agenda.push(Appointment { at, action }, is_sooner)
 }
 
@@ -177,6 +198,9 @@ pub fn live_lag(cluster: Cluster, arrivals: [Arrival], now: Duration) -> Duratio
 }
 
 fn Simulation.tick(edit self) {
+  proved require if @arrivals.get(@cluster.log.size) is some(arrival) { @now < arrival.at }
+  claim @will_tick_in_time()
+
   if @pending_plan is some(plan) and @now >= plan.at and @is_up(:consumer(:live)) {
     @cluster.split(plan.cut, plan.lane_count)
     @pending_plan = none
