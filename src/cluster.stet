@@ -121,6 +121,9 @@ pub fn Cluster.split(edit self, cut: Position, lane_count: LaneCount) {
   round = @live.backlogs.size - 1
   proof cut_is_sound(before, facts(@log, @store, @live), @live.backlogs[round], window)
   proof cut_keeps_what_was_true(before, facts(@log, @store, @live), @live.backlogs[round])
+
+  // Taking the messages in flight apart from the workers keeps the proof quick.
+  prove every _, message in @network.in_flight { is_true(message, facts(@log, @store, @live)) }
   @workers = List.filled_by(lane_count, lane => {
     if @live.lanes[lane].opened_in == round { Worker.new(lane, round) } else { @workers[lane] }
   })
@@ -175,7 +178,11 @@ pub fn Cluster.deliver(edit self, id: MessageId, now: Duration) {
       prove are_cuts_sound(facts(@log, @store, @live))
       prove every worker in @workers { is_worker_sound(worker, facts(@log, @store, @live)) }
     }
-    :join(lane) => if @live.on_join(lane) is some(answer) { @network.send(answer) }
+    :join(lane) => if @live.on_join(lane) is some(answer) {
+      // The lane had finished all of its earlier work when it last opened.
+      prove is_true(answer, facts(@log, @store, @live))
+      @network.send(answer)
+    }
     :report(lane, report) => {
       answer = @live.on_report(lane, report)
 

@@ -8,8 +8,7 @@ import ./messages { Message }
 import ./parking { has_backlog }
 import ./readiness { is_parked_in_sequence }
 import ./safety {
-  Facts, are_cuts_sound, are_lanes_sound, is_handed_over, is_live_sound, is_skipped, is_true,
-  is_worker_sound, parked_before,
+  Facts, are_cuts_sound, are_lanes_sound, is_live_sound, is_true, is_worker_sound, parked_before,
 }
 import ./window { Window }
 import ./worker { Worker }
@@ -37,20 +36,6 @@ proof fn earlier_rounds_stay(before: Facts, after: Facts, backlog: Backlog) {
   }
 }
 
-proof fn handed_over_stays(before: Facts, after: Facts, backlog: Backlog) {
-  require is_cut(before, after, backlog), are_lanes_sound(before)
-  claim every position, event in before.log {
-    every count in 0..=before.backlogs.size {
-      if is_handed_over(before, position, event, count) {
-        is_handed_over(after, position, event, count)
-          and is_handed_over(after, position, event, after.backlogs.size)
-      }
-    }
-  }
-
-  earlier_rounds_stay(before, after, backlog)
-}
-
 pub proof fn cut_is_sound(before: Facts, after: Facts, backlog: Backlog, window: Window) {
   require is_cut(before, after, backlog), backlog.start < backlog.cut <= before.log.size
   require are_cuts_sound(before), are_lanes_sound(before), is_live_sound(window, before)
@@ -58,20 +43,6 @@ pub proof fn cut_is_sound(before: Facts, after: Facts, backlog: Backlog, window:
   claim are_cuts_sound(after)
   claim are_lanes_sound(after)
   claim is_live_sound(Window.new(backlog.cut), after)
-
-  earlier_rounds_stay(before, after, backlog)
-  handed_over_stays(before, after, backlog)
-  prove every earlier in before.backlogs { earlier.cut <= backlog.start }
-  prove every position, event in before.log {
-    if position < backlog.start {
-      before.effects.has(event) or is_handed_over(before, position, event, before.backlogs.size)
-    }
-  }
-
-  prove after.backlogs[before.backlogs.size] == backlog
-  prove every position in backlog.start..backlog.cut {
-    is_skipped(after, position, after.backlogs.size)
-  }
 }
 
 pub proof fn cut_keeps_what_was_true(before: Facts, after: Facts, backlog: Backlog) {

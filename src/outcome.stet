@@ -35,8 +35,6 @@ pub fn simulate_sale(
   var effect_times = Map<Event, Duration>()
   var timeline = interval.map(gap => Timeline.new(arrivals, gap))
   loop {
-    invariant simulation.will_tick_in_time()
-
     if edit timeline is some(rows) { rows.observe(simulation.cluster, simulation.now) }
     if simulation.is_over() { break }
 

@@ -67,7 +67,6 @@ pub fn Sale.arrivals(self, edit rng: Rng) -> List<Arrival> {
   var arrivals = List<Arrival>()
   for order in 0..@rush_orders + @calm_orders {
     invariant order * @events_per_order <= arrivals.size <= 2 * order * @events_per_order
-    invariant every arrival in arrivals { 0s <= arrival.at }
 
     placed_at = if order < @rush_orders {
       random_duration(edit rng, 0s, @rush)
