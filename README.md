@@ -49,14 +49,81 @@ The report counts a crash only if its node was up, so it may count fewer than `-
 The default sale takes under two seconds. Every retry is simulated, so `--loss 95` takes two
 minutes, and `--capacity 1 --workers 100` four. A wrong option exits with 2.
 
+## Cutting whenever the live lane falls behind
+
+With `--max-lag`, nobody has to guess when to cut. Each time that the live lag reaches the limit,
+the live lane skips to the end of the log. That adds to the open lanes' work, and reopens the closed
+ones. The limit is from 1s to 8760h, and can't be given with `--split-at` or `--cut`.
+
+    tmp/main --max-lag 30m --every 1h
+
+    160,000 orders: 640,000 events took effect, each once and in sequence.
+    The live lane made 2 cuts, and left 219,930 entries to 3 catch-up workers.
+    Catch-up work got 52,624 of the 105,249 turns that both sides wanted. Its share is 50%.
+
+    Cut     time     from       to
+      1  0:57:25   60,564  192,146
+      2  1:37:21  234,700  323,048
+
+       Time  live lag  lanes     backlog #  parked +
+    0:00:00      0.0s  live              0         0
+    0:57:25   30m 00s  live              0         0
+    0:57:25      0.0s  live + 3    129,015         0  ###########################
+    1:00:00    1m 57s  live + 3    122,646     2,323  ##########################+
+    1:37:21   30m 00s  live + 3     32,821    25,952  #######++++++
+    1:37:21      0.0s  live + 3    119,425    25,952  #########################++++++
+    2:00:00    3m 39s  live + 3     86,575    23,548  ##################+++++
+    2:53:24      0.8s  live + 2          0     1,111  +
+    2:53:57      2.1s  live + 1          0       142  +
+    2:54:02      0.6s  live              0         0
+    3:00:00      1.0s  live              0         0
+    4:00:00      1.0s  live              0         0
+    5:00:00      0.2s  live              0         0
+    6:00:00      2.2s  live              0         0
+    7:00:00      0.8s  live              0         0
+    8:00:00      0.9s  live              0         0
+    9:00:00      0.0s  live              0         0
+
+    Delays                 events   median     99%   worst
+    New orders, split     291,464     0.7s  3m 32s  3m 48s
+    New orders, one lane  291,464   3h 45m  4h 16m  4h 16m
+    Old orders, split     348,536  45m 56s  1h 02m  1h 02m
+    Old orders, one lane  348,536   2h 05m  4h 16m  4h 16m
+    All orders, split     640,000   7m 56s  1h 02m  1h 02m
+    All orders, one lane  640,000   3h 24m  4h 16m  4h 16m
+
+    Faults: 20 crashes, and 27,909 lost, 54,146 repeated and 27,531 late messages.
+
+An order is old if it began before the last cut, so those groups differ from run to run. Compare
+runs by the rows for all orders.
+
+**What a short limit costs.** For the default sale:
+
+| `--max-lag` | Cuts | Entries skipped | All orders' median delay | Worst |
+|-:|-:|-:|-:|-:|
+| 30m | 2 | 219,930 | 7m 56s | 1h 02m |
+| 5m | 13 | 229,453 | 2m 05s | 34m 26s |
+| 1m | 69 | 237,478 | 20.8s | 29m 38s |
+| 10s | 434 | 244,109 | 4.2s | 31m 07s |
+| 1s | 17,072 | 453,088 | 1.3s | 59m 48s |
+
+- The limit bounds the live lane's lag, and not an order's delay. A skipped event waits behind all
+  of its lane's earlier work, and so do its order's later events.
+- Every cut costs every worker a few round trips, even if it has nothing in that backlog. And at a
+  second or two, one lost message is enough to set off a cut. So the workers get more to do and are
+  slower at it, and at 1s the worst delay is twice what it is at 1m.
+- The cuts may go on until the sale ends, which leaves no orders to count as new.
+- Each cut adds two rows to the timeline, and one for each lane that closes afterward. So
+  `--max-lag 1s --workers 100` is refused for its rows.
+
 ## Limits
 
 A run that's past a limit is refused with one line on standard error, and exits with 2.
 
 - A sale has at most **20,000,000 events**: `--rush-orders` plus `--calm-orders`, times `--events`.
   Repeats don't count.
-- The timeline has at most **1,000,000 rows**, counting those at the cut and where a lane closes.
-  If a run needs more, make `--every` longer.
+- The timeline has at most **1,000,000 rows**, counting those at each cut and where a lane closes.
+  If a run needs more, make `--every` or `--max-lag` longer.
 
 The largest sale takes one to three minutes and 3 to 6 GB, depending on its shape. These were
 measured with the other options at their defaults:
@@ -67,6 +134,7 @@ measured with the other options at their defaults:
 | 5,000,000 orders of 4 events | 90 s | 3.8 GB |
 | 20,000,000 orders of 1 event | 60 s | 4.5 GB |
 | The same, with `--repeats 100 --split-at 8h` | 150 s | 5.9 GB |
+| The same, with `--max-lag 1s` instead | 65 s | 5.0 GB |
 
 The limits don't bound the time: retries add to it, and an event that follows a lull takes about ten
 times as long to simulate. The longest timeline takes under a second and 0.4 GB.
@@ -113,22 +181,29 @@ There are four kinds of node, which share nothing but [messages](src/messages.st
   never waits for a worker, even one that's down.
 - Each [worker](src/worker.stet) finishes its orders' backlog, and then fetches what's parked for
   it, reporting how much it has done. The live lane closes the lane when a report covers
-  everything. One node both parks and closes, so the two can't race.
+  everything. One node cuts, parks and closes, so those can't race.
+
+Each cut starts a *round*: its backlog, and then what's parked until the next cut. A worker is given
+the next round when it reports its own done, and a lane that reopens gets a new worker. Messages
+about a round name it, so a late one can't be taken for another round's.
 
 [cluster.stet](src/cluster.stet) joins the nodes, and [simulation.stet](src/simulation.stet) gives
 them a clock and faults.
 
 ## What's proved
 
-These hold for any log and any order of steps, whatever crashes, and whichever messages are lost,
-late or repeated. [safety.stet](src/safety.stet) has the main argument.
+These hold for any log, any number of cuts and any order of steps, whatever crashes, and whichever
+messages are lost, late or repeated. [safety.stet](src/safety.stet) has the main argument, and
+[cutting.stet](src/cutting.stet) carries it across a cut.
 
 - An order's events take effect in sequence from 1, none twice, and no effect is taken back.
 - Only events that are in the log take effect ([provenance.stet](src/provenance.stet)).
 - The live lane asks the store to apply an event only when its predecessor has taken effect.
 - An event is parked only for its order's lane, and only while that lane is open.
-- When a lane is closed, all of its backlog and all that was parked for it have taken effect. Its
-  worker doesn't retire before then.
+- When a lane is closed, all of its backlogs and all that was parked for it have taken effect. Its
+  worker is retired only while it's closed.
+- A worker takes nothing in hand from a backlog, or from a round's parked events, until all that its
+  lane got earlier has taken effect.
 - No event is lost: once the live lane has reached the end of the log and the workers have retired,
   every logged event has taken effect. A simulation isn't over until that's so of the whole sale.
 - The store uses a turn whenever work is in its queues. Over any stretch of the turns that both
@@ -144,7 +219,8 @@ late or repeated. [safety.stet](src/safety.stet) has the main argument.
 Two more need a log that first holds each order's events in sequence. It's proved that the log of
 every sale that the command makes up does.
 
-- A new order is never parked ([parking.stet](src/parking.stet)).
+- An order is never parked unless a cut skipped one of its entries, so a new order never is
+  ([parking.stet](src/parking.stet)).
 - A worker, too, submits an event only when its predecessor has taken effect
   ([readiness.stet](src/readiness.stet)).
 
@@ -153,6 +229,9 @@ And of the command itself:
 - A sale is refused for its events exactly when it has more than 20,000,000, and no larger one is
   ever made up.
 - A timeline never holds more than 1,000,000 rows, and refuses a row only when it has that many.
+- With `--max-lag`, a live lane that has been up for a tenth of a second never lags by more than the
+  limit plus that tenth, even across a lull ([lagging.stet](src/lagging.stet)). That it cuts no
+  sooner than it should is only tested.
 - In each step of a simulation, the count of crashes grows by the number of running nodes that go
   down. That's so until the clock runs out, after 36,000 years.
 
@@ -164,7 +243,9 @@ they take it that a node saves its state before it sends, since each step is ato
 
 - **That a run finishes:** the lanes drain and rejoin, and the simulator doesn't panic. An
   [adversary](src/adversary.tests) tries this on small clusters, delivering messages in any order
-  and crashing any node that has something to forget.
+  and crashing any node that has something to forget, through one cut or many.
+- **That `--max-lag` cuts just when the lag is at the limit,** after the newest entry, and that
+  until its second cut the run is the same as one with `--split-at`.
 - **That jumping the clock over a lull** keeps a long sale quick, and doesn't skew its delays.
 - **That new orders are quick,** and not merely unparked, in the default sale and a small one.
 - **That a share of turns is a share of effects,** given [enough workers](#when-the-share-decides).
@@ -181,5 +262,6 @@ they take it that a node saves its state before it sends, since each step is ato
 
 ## What's checked at run time
 
-The simulator's own calls are guarded, and a wrong one panics: cutting past the log's end, waking or
-crashing a worker that doesn't exist, or moving a message that isn't in flight.
+The simulator's own calls are guarded, and a wrong one panics: cutting past the log's end or for a
+different number of lanes than before, waking or crashing a worker that doesn't exist, or moving a
+message that isn't in flight.
