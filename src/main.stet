@@ -96,8 +96,11 @@ fn main() -> u8 {
       TooManyEvents(large) => "the sale has {large.event_count.with_commas()} events, "
         + "and the limit is {max_events.with_commas()}"
       CutPastEnd(cut) => "--cut is past the log's end, which is {cut.log_size} at --split-at"
-      TooManyRows(_) => "the timeline needs more than the limit of {max_rows.with_commas()} rows, "
-        + "so make {if options.max_lag is none { "--every" } else { "--every or --max-lag" }} longer"
+      TooManyRows(_) => {
+        too_short = if options.max_lag is none { "--every" } else { "--every or --max-lag" }
+        "the timeline needs more than the limit of {max_rows.with_commas()} rows, "
+          + "so make {too_short} longer"
+      }
     }
 
     return cli.report(cli.invalid("lanes", unquoted_line(message)))

@@ -12,7 +12,7 @@ grep -q '^160,000 orders: 640,000 events took effect' out || fail "the sale didn
 [ "$(cut_count)" -ge 3 ] || fail "expected several cuts"
 [ "$(grep -cE ' 5m 00s +live +0 +0$' out)" -ge 2 ] || fail "no cut reopened the lanes"
 grep -qE ' 5m 00s +live \+ 3 ' out || fail "no cut was made while lanes were open"
-grep -qE '^New orders, split +[0-9,]+ +[0-4]\.[0-9]s ' out || fail "new orders' median is 5s or more"
+grep -qE '^New orders, split +[0-9,]+ +[0-4]\.[0-9]s ' out || fail "new orders waited 5s"
 grep -qE '^All orders, split .*(s| 1h (0[0-9]|1[0-4])m)$' out || fail "somebody waited 1h 15m"
 
 # The shortest limit cuts thousands of times, which takes about as long as any other run.
