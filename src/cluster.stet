@@ -148,7 +148,11 @@ pub fn Cluster.wake(edit self, consumer: Consumer, now: Duration) {
 pub fn Cluster.take_turn(edit self) {
   claim identical(@store, (old @store).after(:turn))
 
-  if @store.take_turn() is some(verdict) { @network.send(verdict) }
+  answer = @store.take_turn()
+
+  // A turn only adds an effect, so what was true still is.
+  prove every _, other in @network.in_flight { is_true(other, facts(@log, @store, @live)) }
+  if answer is some(verdict) { @network.send(verdict) }
 }
 
 pub fn Cluster.deliver(edit self, id: MessageId, now: Duration) {
@@ -161,7 +165,13 @@ pub fn Cluster.deliver(edit self, id: MessageId, now: Duration) {
 
   message = @network.remove(id)
   match message {
-    :fetch(consumer, fetch) => @network.send(:batch(consumer, read_batch(@log, fetch)))
+    :fetch(consumer, fetch) => {
+      batch = read_batch(@log, fetch)
+
+      // The log answers for the round that was asked about.
+      prove is_true(:batch(consumer, batch), facts(@log, @store, @live))
+      @network.send(:batch(consumer, batch))
+    }
     :check(event) => @network.send(@store.verdict(:live, event))
     :apply(consumer, event) => {
       if @store.submit(consumer, event) is some(verdict) { @network.send(verdict) }
@@ -176,6 +186,11 @@ pub fn Cluster.deliver(edit self, id: MessageId, now: Duration) {
       prove every _, other in @network.in_flight { is_true(other, facts(@log, @store, @live)) }
       prove if is_in_sequence(@log) { is_parked_in_sequence(facts(@log, @store, @live)) }
       prove are_cuts_sound(facts(@log, @store, @live))
+      prove is_live_sound(@live.window, facts(@log, @store, @live))
+      prove every _, other in @network.in_flight {
+        message_quotes_log(other, facts(@log, @store, @live))
+      }
+
       prove every worker in @workers { is_worker_sound(worker, facts(@log, @store, @live)) }
     }
     :join(lane) => if @live.on_join(lane) is some(answer) {
@@ -187,10 +202,16 @@ pub fn Cluster.deliver(edit self, id: MessageId, now: Duration) {
       answer = @live.on_report(lane, report)
 
       // Taking the messages in flight apart from the answer keeps the proof quick.
+      prove message_quotes_log(answer, facts(@log, @store, @live))
       prove is_true(answer, facts(@log, @store, @live))
       prove every _, other in @network.in_flight { is_true(other, facts(@log, @store, @live)) }
       prove if is_in_sequence(@log) { is_parked_in_sequence(facts(@log, @store, @live)) }
       prove are_cuts_sound(facts(@log, @store, @live))
+      prove is_live_sound(@live.window, facts(@log, @store, @live))
+      prove every _, other in @network.in_flight {
+        message_quotes_log(other, facts(@log, @store, @live))
+      }
+
       prove every worker in @workers { is_worker_sound(worker, facts(@log, @store, @live)) }
       @network.send(answer)
     }

@@ -3,7 +3,7 @@
 must only panic explicitly
 
 import ./events { Event }
-import ./log { Batch, Fetch, Round, read_batch }
+import ./log { Batch, Fetch, Round, is_complete, is_excerpt, read_batch }
 
 pub type Lane {
   pub readonly parked: List<Event> = [],  // All that were ever parked, oldest first.
@@ -41,6 +41,10 @@ pub fn Lane.parked_end(self, round: Round) -> Size {
 
 // Stops at the end of the fetch's round, since later events may have to wait for a later backlog.
 pub fn Lane.read_parked(self, fetch: Fetch) -> Batch {
+  claim is_excerpt(result, @parked)
+  claim if fetch.assignment is none { is_complete(result, @parked, none) }
+  claim result.next <= max(result.from, @parked_end(fetch.round)) and result.round == fetch.round
+
   read_batch(@parked[..@parked_end(fetch.round)], fetch)
 }
 
