@@ -1,7 +1,11 @@
 # Notes
 
 ## Open questions
-None.
+1. **What should `--retention` do when a consumer is further behind than TIME?** The ticket drops
+   every entry at TIME. That would lose events that nobody has read, against rules 5 and 7, as in
+   the default sale with `--retention 1h`. So the log keeps such an entry until its consumer is past
+   it (rule 14), and the report's figure counts it. The report doesn't say that this happened, since
+   the ticket gives it just one more line. Should it, or should such a run be refused?
 
 ## Rules that must always hold
 1. Each of an order's events takes effect once, and in sequence, whichever lanes carry it and
@@ -20,6 +24,9 @@ None.
 10. The number of crashes reported is the number of times that a running node went down.
 11. With `--max-lag`, a live lane that has been up for a tenth of a second never lags by more than
     the limit plus that tenth.
+12. No entry is dropped before it has been in the log for `--retention`, and none without it.
+13. Once the log has dropped an entry, it never hands that entry to anyone.
+14. No entry is dropped while a consumer has yet to read it, or would read it again after a crash.
 
 ## Other rules
 - An order is old if its first event is before the cut, and all of its events then count as old,
@@ -28,7 +35,8 @@ None.
   all orders are new.
 - An event's delay runs from when it first reached the log until it took effect. Percentiles are by
   nearest rank, and printed times are rounded down.
-- Positions count from 0, and include repeats. The event at the cut is the live lane's first.
+- Positions count from 0, and include repeats and dropped entries. The event at the cut is the live
+  lane's first.
 - Without `--max-lag`, a run has at most one cut. If the live lane is swamped again, new orders wait
   again.
 - With `--max-lag`, the live lag is looked at each tenth of a second. If it's at least the limit and
@@ -61,8 +69,17 @@ None.
   that's down vanish, and aren't counted as lost.
 - Once everything has caught up, the clock jumps to 30 seconds before the next event. The polls that
   it skips aren't sent, so they add nothing to the fault counts. The timeline keeps its rows.
-- The timeline, the turns and the fault counts describe the run with the split. The run with one
-  lane keeps no rows, so it's never refused for how long it lasts.
+- With `--retention`, from 1s to 8760h, the log drops an entry at the moment that it's that old and
+  its consumer's saved checkpoint is past it, even in a lull or while the log is down. Its consumer
+  is its lane's worker if a cut skipped it, and otherwise the live lane, which saves its own copy of
+  what it parks. An entry that's kept doesn't hold up the dropping of later ones.
+- A repeat has its own age, and is kept for its consumer like any other entry.
+- Dropping sends no message and takes no turn, so the log is simply shown the saved checkpoints. A
+  late request for a dropped entry is still answered, with a batch that stops short of it.
+- The most entries that the log held is counted as each one arrives, after dropping any that reach
+  their age at that same moment.
+- The timeline, the turns, the fault counts and the log's size describe the run with the split. The
+  run with one lane keeps no rows, so it's never refused for how long it lasts.
 - A timeline that's too long is refused when the run reaches the row that's one too many. The
   refusal names `--max-lag` only if that was given.
 - The timeline has a row at each interval, two at each cut, and one when a lane closes. The live lag
