@@ -1,7 +1,9 @@
-// The event log, and the batches that consumers read it in. The log only grows, and it survives
-// crashes. It may hold an event twice, but it first holds each order's events in sequence.
+// The event log, and the batches that consumers read it in. It survives crashes, and an entry keeps
+// its position when others are dropped. It may hold an event twice, but it first holds each order's
+// events in sequence.
 must only panic explicitly
 
+import bitset { BitSet }
 import ./events { Event, OrderId }
 
 pub type Position = Size
@@ -74,7 +76,8 @@ pub spec fn is_excerpt(batch: Batch, events: [Event]) -> Bool {
   }
 }
 
-pub fn read_batch(events: [Event], fetch: Fetch) -> Batch {
+// A batch stops short of a dropped entry. If it went past one, it would say that nothing was there.
+pub fn read_batch(events: [Event], fetch: Fetch, dropped: BitSet = BitSet.new()) -> Batch {
   claim is_complete(result, events, fetch.assignment)
   claim is_excerpt(result, events)
   claim result.round == fetch.round
@@ -91,7 +94,11 @@ pub fn read_batch(events: [Event], fetch: Fetch) -> Batch {
   var next = fetch.from, entries = List<Entry>()
   while next < end and entries.size < fetch.limit {
     event = events[next]
-    if is_wanted(fetch.assignment, event) { entries.push(Entry { position: next, event }) }
+    if is_wanted(fetch.assignment, event) {
+      if dropped.has(next) { break }
+      entries.push(Entry { position: next, event })
+    }
+
     next += 1
   }
 

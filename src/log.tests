@@ -19,3 +19,18 @@ test "a lane's batch has only its own orders, and stops at the cut" {
   batch = read_batch(ten_orders(), Fetch { from: 0, limit: 5, assignment })
   expect positions(batch) == [1, 4] and batch.next == 7
 }
+
+test "a batch stops short of a dropped entry, and the others keep their positions" {
+  dropped = BitSet.of([0, 1, 5])
+  expect read_batch(ten_orders(), Fetch { from: 0, limit: 8 }, dropped)
+    == Batch { from: 0, next: 0, entries: [] }
+
+  batch = read_batch(ten_orders(), Fetch { from: 2, limit: 8 }, dropped)
+  expect positions(batch) == [2, 3, 4] and batch.next == 5
+}
+
+test "a lane's batch goes past other lanes' dropped entries" {
+  assignment = Assignment { backlog: Backlog { start: 0, cut: 7, lane_count: 3 }, lane: 1 }
+  batch = read_batch(ten_orders(), Fetch { from: 0, limit: 5, assignment }, BitSet.of([0, 2, 3]))
+  expect positions(batch) == [1, 4] and batch.next == 7
+}
