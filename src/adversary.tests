@@ -1,7 +1,7 @@
 // Drives a small cluster with no regard for timing: any message in flight may be the next to
 // arrive, however old it is, and any node may crash between any two steps.
 import random { Rng }
-import ./audit { check_finished, check_safety }
+import ./audit { check_finished, check_handed_out, check_safety }
 import ./cluster { Cluster }
 import ./events { Event }
 import ./messages { Consumer, Node }
@@ -36,7 +36,11 @@ fn Adversary.move_message(edit self) {
     0 => @cluster.lose(id)
     1 => @cluster.repeat(id)
     2 => _ = @held.add(id)
-    else => @cluster.deliver(id, @now)
+    else => {
+      first_new_id = @cluster.network.sent_count
+      @cluster.deliver(id, @now)
+      check_handed_out(@cluster, first_new_id)
+    }
   }
 }
 
@@ -74,8 +78,9 @@ fn Adversary.relent(edit self) {
   expect @cluster.is_caught_up()
 }
 
-// After the first cut, each step has this chance of another.
-fn play(seed: Int, cut_chance: F64) -> Cluster {
+// After the first cut, each step has this chance of another. If it drops entries, it tries them all
+// after every step.
+fn play(seed: Int, cut_chance: F64, drops_entries: Bool = false) -> Cluster {
   var rng = random.new(seed)
   cluster = Cluster.new(rng.between(1, 99))
   split_step = rng.below(200)
@@ -95,6 +100,10 @@ fn play(seed: Int, cut_chance: F64) -> Cluster {
     }
 
     adversary.step()
+    if drops_entries {
+      for position in 0..adversary.cluster.log.size { _ = adversary.cluster.drop(position) }
+    }
+
     check_safety(adversary.cluster)
   }
 
@@ -126,4 +135,14 @@ test "the adversary often reopens a lane, and often parks in more than one round
   expect runs.count(
     lanes => lanes.any(lane => lane.parked_ends.any(end => 0 < end < lane.parked.size))
   ) >= 50
+}
+
+test "dropping every entry as soon as the log will changes nothing for any other node" (seed: Int) {
+  set_time_limit(120s)
+  cut_chance = each(0.0, 0.02)
+  dropping = play(seed, cut_chance, drops_entries: true)
+  keeping = play(seed, cut_chance)
+  expect dropping.store == keeping.store and dropping.live == keeping.live
+  expect dropping.workers == keeping.workers
+  expect dropping.network.sent_count == keeping.network.sent_count
 }

@@ -46,6 +46,12 @@ pub fn check_safety(cluster: Cluster) {
     if message is :apply(_, event) { expect has_predecessor_done(effects, event) }
   }
 
+  // A dropped entry's event has taken effect, or the live lane has saved it.
+  for position in cluster.dropped.iter() {
+    event = cluster.log[position]
+    expect effects.has(event) or cluster.live.lanes.any(lane => lane.parked.has(event))
+  }
+
   backlog = cluster.live.backlogs.last() else return
   before_cut = cluster.log[..backlog.cut]
   skipped = cluster.live.backlogs.flat_map(given => copy cluster.log[given.start..given.cut])
@@ -58,6 +64,15 @@ pub fn check_safety(cluster: Cluster) {
     for event in lane.parked { expect effects.has(event) }
     for event in before_cut {
       if event.order % cluster.live.lanes.size == number { expect effects.has(event) }
+    }
+  }
+}
+
+// No batch that the log has sent from this message on has an entry that's now dropped.
+pub fn check_handed_out(cluster: Cluster, first_id: Size) {
+  for id in first_id..cluster.network.sent_count {
+    if cluster.network.in_flight.get(id) is some(:batch(_, batch)) {
+      for entry in batch.entries { expect not cluster.dropped.has(entry.position) }
     }
   }
 }

@@ -2,6 +2,7 @@
 // and they can be called in any order. Nodes learn about each other only from messages.
 must only panic explicitly
 
+import bitset { BitSet }
 import ./cutting { cut_is_sound, cut_keeps_what_was_true }
 import ./events { Event, OrderId }
 import ./live { Live }
@@ -24,7 +25,8 @@ import ./window { Window }
 import ./worker { Worker }
 
 pub type Cluster {
-  pub readonly log: List<Event> = [],
+  pub readonly log: List<Event> = [],  // All that was ever logged, even if it has been dropped.
+  pub readonly dropped: BitSet = BitSet.new(),  // The positions that the log no longer holds.
   pub readonly store: Store,
   pub readonly live: Live = Live.new(),
   pub readonly workers: List<Worker> = [],
@@ -106,6 +108,24 @@ pub fn Cluster.append(edit self, event: Event) {
   @log.push(event)
 }
 
+// Whether a consumer has yet to read the entry, or would read it again after a crash.
+fn Cluster.is_needed(self, position: Position) -> Bool {
+  if position >= @live.window.checkpoint() { return true }
+
+  round = @live.round_that_skipped(position) else return false
+  lane = @live.backlogs[round].lane_of(@log[position].order)
+  not @workers[lane].is_past(round, position)
+}
+
+// Has the log drop an entry. If a consumer still needs it, that could lose its event, so the log
+// keeps it and this returns false.
+pub fn Cluster.drop(edit self, position: Position) -> Bool {
+  if @is_needed(position) { return false }
+
+  @dropped.add(position)
+  true
+}
+
 // Tells the live lane to cut the log. If that leaves a backlog, it starts a worker for each lane
 // that opens, in place of any that the lane had when it closed. The others hear of the cut when
 // they report.
@@ -166,7 +186,7 @@ pub fn Cluster.deliver(edit self, id: MessageId, now: Duration) {
   message = @network.remove(id)
   match message {
     :fetch(consumer, fetch) => {
-      batch = read_batch(@log, fetch)
+      batch = read_batch(@log, fetch, @dropped)
 
       // The log answers for the round that was asked about.
       prove is_true(:batch(consumer, batch), facts(@log, @store, @live))

@@ -130,3 +130,50 @@ test "word that a lane closed doesn't retire the worker that a later cut gave it
   rig.run(30, _ => false)
   expect rig.effects() == rig.cluster.log and rig.cluster.is_caught_up()
 }
+
+// Tries to drop every entry, and returns the positions that the log still holds.
+fn Rig.drop_all(edit self) -> List<Position> {
+  var held = List<Position>()
+  for position in 0..@cluster.log.size {
+    if not @cluster.drop(position) { held.push(position) }
+    expect @cluster.dropped.has(position) != held.has(position)
+  }
+
+  held
+}
+
+test "the log keeps an entry that's in hand, since a crash would have it read again" {
+  var rig = rig_with([event(0, 1), event(1, 1)])
+  expect rig.drop_all() == [0, 1]
+
+  rig.run(10, message => message is :apply(_, _))
+  expect rig.cluster.live.window.slots.size == 2 and rig.drop_all() == [0, 1]
+
+  for id in rig.cluster.network.in_flight.keys() { rig.cluster.lose(id) }
+  rig.cluster.crash(:consumer(:live))
+  rig.run(30, _ => false)
+  expect rig.effects() == rig.cluster.log and rig.drop_all().is_empty()
+}
+
+test "the log keeps a stuck worker's backlog, but not another lane's or what was parked" {
+  var rig = rig_with([event(0, 1), event(1, 1), event(2, 1), event(0, 2), event(3, 1)])
+  rig.cluster.split(3, 2)
+  rig.run(30, message => message.recipient() == :consumer(:worker(0)))
+  expect rig.cluster.live.lanes[0].parked == [event(0, 2)] and rig.drop_all() == [0, 2]
+
+  rig.run(100, _ => false)
+  expect rig.cluster.is_caught_up() and rig.effects().size == 5 and rig.drop_all().is_empty()
+}
+
+test "a late request for a dropped entry is answered without it" {
+  var rig = rig_with([event(0, 1)])
+  rig.cluster.wake(:live, 0s)
+  rig.cluster.repeat(0)
+  rig.cluster.deliver(0, 0s)
+  rig.run(30, message => message is :fetch(_, _))
+  expect rig.drop_all().is_empty()
+
+  answer_id = rig.cluster.network.sent_count
+  rig.cluster.deliver(1, rig.now)
+  expect rig.cluster.network.in_flight[answer_id] is :batch(:live, batch) and batch.entries == []
+}

@@ -61,6 +61,12 @@ pub fn Live.split(edit self, cut: Position, lane_count: LaneCount) -> Bool {
   true
 }
 
+// Returns the round whose backlog has this position, if a cut skipped it.
+pub fn Live.round_that_skipped(self, position: Position) -> Round? {
+  round = @backlogs.partition_point(backlog => backlog.cut <= position)
+  if (try @backlogs.get(round)).start <= position { round } else { none }
+}
+
 // Returns the requests to send now, new or repeated.
 pub fn Live.wake(edit self, now: Duration) -> List<Message> {
   claim every request in result {

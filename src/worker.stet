@@ -4,7 +4,7 @@
 must only panic explicitly
 
 import ./events { Event, Status }
-import ./log { Batch, Fetch, LaneNumber, Round }
+import ./log { Batch, Fetch, LaneNumber, Position, Round }
 import ./messages { Message, Report, Work }
 import ./provenance { lanes_quote_log, message_quotes_log, worker_quotes_log }
 import ./readiness { holds_only_assigned }
@@ -27,6 +27,17 @@ pub type Worker {
 }
 
 pub fn Worker.new(lane: LaneNumber, round: Round) -> Worker { Worker { lane, round } }
+
+// Whether what it has saved puts it past this position in a round's backlog.
+pub fn Worker.is_past(self, round: Round, position: Position) -> Bool {
+  if round != @round { return round < @round }
+
+  match @stage {
+    :joining => false
+    :backlog(_) => position < @window.checkpoint()
+    :parked | :retired => true
+  }
+}
 
 // Returns the requests to send now, new or repeated.
 pub fn Worker.wake(edit self, now: Duration) -> List<Message> {
