@@ -10,6 +10,7 @@ import ./messages { Consumer, Node }
 import ./network { MessageId }
 import ./sale { Arrival, Percent, are_oldest_first, arrive_in_sequence, random_duration }
 import ./share { SharePercent }
+import ./sweeper { Retention, Sweeper }
 
 const shortest_delay = 20ms
 const longest_delay = 80ms
@@ -53,6 +54,7 @@ pub data Setup {
   faults: Faults,
   plan: Plan?,
   lag_rule: LagRule? = none,
+  retention: Retention? = none,
 }
 
 pub data FaultCounts { lost: Size = 0, repeated: Size = 0, late: Size = 0, crashes: Size = 0 }
@@ -67,6 +69,7 @@ pub type Simulation {
   pub readonly cluster: Cluster,
   pub readonly now: Duration = 0s,
   pub readonly fault_counts: FaultCounts = FaultCounts {},
+  pub readonly sweeper: Sweeper?,
   arrivals: [Arrival],
   setup: Setup,
   rng: Rng,
@@ -81,7 +84,7 @@ pub type Simulation {
   crash_points: List<Size>,
   down_until: Map<Node, Duration> = Map(),
 }
-  // The log holds the arrivals so far, and nothing else.
+  // The arrivals so far have been logged, and nothing else.
   claim @cluster.log.size <= @arrivals.size
   claim every position, event in @cluster.log { @arrivals[position].event == event }
 
@@ -125,6 +128,7 @@ pub fn Simulation.new(arrivals: [Arrival], setup: Setup, take rng: Rng) -> Simul
 
   var simulation = Simulation {
     cluster: Cluster.new(setup.share),
+    sweeper: setup.retention.map(retention => Sweeper.new(retention)),
     arrivals,
     setup,
     rng,
@@ -156,9 +160,13 @@ pub fn Simulation.step(edit self) -> ignorable Event? {
   appointment = @agenda.pop(is_sooner) else panic("there's always another tick")
   @now = appointment.at
   while @arrivals.get(@cluster.log.size) is some(arrival) and arrival.at <= @now {
+    // Nothing else has happened since the last step, so this is how the log stood at that time.
+    @sweep(arrival.at)
+    if edit @sweeper is some(sweeper) { sweeper.note_arrival() }
     @cluster.append(arrival.event)
   }
 
+  @sweep(@now)
   effect_count = @cluster.store.orders.effects.size
   match appointment.action {
     :tick => @tick()
@@ -166,6 +174,7 @@ pub fn Simulation.step(edit self) -> ignorable Event? {
     :deliver(id) => @deliver(id)
   }
 
+  @sweep(@now)  // The live lane may have got past more.
   @route_new_messages()
   @book_turn()
   @cluster.store.orders.effects.get(effect_count)
@@ -175,6 +184,11 @@ fn Simulation.book(edit self, at: Duration, action: Action) {
   proved require @now <= at
 
   @agenda.push(Appointment { at, action }, is_sooner)
+}
+
+// The log drops entries even while it's down.
+fn Simulation.sweep(edit self, time: Duration) {
+  if edit @sweeper is some(sweeper) { sweeper.sweep(edit @cluster, @arrivals, time) }
 }
 
 fn Simulation.is_up(self, node: Node) -> Bool {
@@ -229,10 +243,12 @@ fn Simulation.next_tick_at(self) -> Duration {
 }
 
 fn Simulation.deliver(edit self, id: MessageId) {
-  if @is_up(@cluster.network.in_flight[id].recipient()) {
-    @cluster.deliver(id, @now)
-  } else {
-    @cluster.lose(id)
+  recipient = @cluster.network.in_flight[id].recipient()
+  if @is_up(recipient) { @cluster.deliver(id, @now) } else { @cluster.lose(id) }
+
+  // Only a message gets a worker past an entry.
+  if edit @sweeper is some(sweeper) and recipient is :consumer(:worker(lane)) {
+    sweeper.sweep_lane(edit @cluster, lane)
   }
 }
 

@@ -1,6 +1,7 @@
-import ./audit { check_finished, check_safety }
+import ./audit { check_finished, check_handed_out, check_safety }
 import ./messages { Message }
 import ./sale { Sale, Span, logged_by }
+import ./sweeper { LogSize }
 import ./window { Window }
 
 const tiny_sale = Sale {
@@ -447,4 +448,146 @@ test "until its second cut, a run goes as if its first had been planned" (seed: 
     lagging.step()
     planned.step()
   }
+}
+
+// What follows works out from NOTES.md, slowly, which entries the log should hold. It mustn't call
+// sweeper.stet, or Cluster's own test of what's needed.
+
+fn would_be_read(cluster: Cluster, position: Position) -> Bool {
+  for round, backlog in cluster.live.backlogs {
+    if not (backlog.start <= position < backlog.cut) { continue }
+
+    worker = cluster.workers[cluster.log[position].order % cluster.workers.size]
+    return worker.round < round
+      or (worker.round == round and match worker.stage {
+        :joining => true
+        :backlog(_) => would_read_again(worker.window, position)
+        :parked | :retired => false
+      })
+  }
+
+  would_read_again(cluster.live.window, position)
+}
+
+fn would_read_again(window: Window, position: Position) -> Bool {
+  window.next <= position or window.slots.any(slot => slot.entry.position <= position)
+}
+
+// Returns which of these entries the log should hold at this time.
+fn plain_held(
+  cluster: Cluster,
+  logged: [Arrival],
+  retention: Retention,
+  time: Duration,
+) -> List<Position> {
+  List
+    .filled_by(logged.size, position => Position(position))
+    .filter(position => time < logged[position].at + retention or would_be_read(cluster, position))
+}
+
+// Cuts once, many times or never.
+fn retention_setup(arrivals: [Arrival], faults: Faults, edit rng: Rng) -> Setup {
+  lane_count = rng.between(1, 4)
+  uncut = Setup { capacity: 10, share: 50, faults, plan: none }
+  match rng.below(3) {
+    0 => Setup { ..uncut, plan: Plan { at: 2s, cut: logged_by(arrivals, 2s), lane_count } }
+    1 => lag_setup(random_duration(edit rng, 1s, 4s), lane_count, faults)
+    else => uncut
+  }
+}
+
+test "the log holds exactly the entries that are young or still needed, through any faults" (
+  seed: Int,
+  loss_percent: Rough,
+  repeat_percent: Rough,
+  late_percent: Rough,
+  crashes: Rough,
+) {
+  set_time_limit(120s)
+  var rng = random.new(seed)
+  arrivals = Sale { ..tiny_sale, calm: each(10s, 3m) }.arrivals(edit rng)
+  faults = Faults { loss_percent, repeat_percent, late_percent, crashes }
+  retention = random_duration(edit rng, 1s, if rng.chance(0.5) { 3s } else { 1m })
+  setup = Setup { ..retention_setup(arrivals, faults, edit rng), retention }
+
+  var simulation = Simulation.new(arrivals, setup, rng), most_held = 0
+  while not simulation.is_over() {
+    next_at = simulation.agenda.peek()?.at else panic("there's always another tick")
+    for at in simulation.cluster.log.size..logged_by(arrivals, next_at) {
+      held = plain_held(simulation.cluster, arrivals[..at], retention, arrivals[at].at)
+      most_held = max(most_held, held.size + 1)
+    }
+
+    simulation.step()
+    cluster = simulation.cluster
+    held = plain_held(cluster, arrivals[..cluster.log.size], retention, simulation.now)
+    expect held.all(position => not cluster.dropped.has(position))
+    expect held.size + cluster.dropped.count() == cluster.log.size
+  }
+
+  check_finished(simulation.cluster)
+  expect simulation.sweeper?.log_size == LogSize { most_held, entry_count: arrivals.size }
+}
+
+test "a run goes the same however soon the log drops entries, and it hands out none of those" (
+  seed: Int,
+  loss_percent: Rough,
+  repeat_percent: Rough,
+  late_percent: Rough,
+  crashes: Rough,
+) {
+  set_time_limit(120s)
+  var rng = random.new(seed)
+  arrivals = tiny_sale.arrivals(edit rng)
+  faults = Faults { loss_percent, repeat_percent, late_percent, crashes }
+  setup = retention_setup(arrivals, faults, edit rng)
+
+  var keeping = Simulation.new(arrivals, setup, rng)
+  var dropping = Simulation.new(arrivals, Setup { ..setup, retention: 1s }, rng)
+  while not keeping.is_over() {
+    first_new_id = dropping.cluster.network.sent_count
+    expect dropping.step() == keeping.step() and dropping.now == keeping.now
+    check_handed_out(dropping.cluster, first_new_id)
+  }
+
+  expect dropping.is_over() and dropping.fault_counts == keeping.fault_counts
+  expect keeping.cluster.dropped.is_empty()
+}
+
+fn with_retention(arrivals: [Arrival], retention: Retention) -> Simulation {
+  setup = Setup { capacity: 10, share: 50, faults: Faults {}, plan: none, retention }
+  Simulation.new(arrivals, setup, random.new(1))
+}
+
+test "an entry that's dropped just as another arrives goes first, even after a lull" {
+  retention = each(5s, 8760h)
+  (sooner_by, most_held) = each((0s, 1), (1us, 2))
+  arrivals = [
+    Arrival { at: 13ms, event: Event { order: 0, number: 1 } },
+    Arrival { at: 13ms + retention - sooner_by, event: Event { order: 0, number: each(1, 2) } },
+  ]
+  var simulation = with_retention(arrivals, retention)
+  while not simulation.is_over() { simulation.step() }
+
+  expect simulation.sweeper?.log_size == LogSize { most_held, entry_count: 2 }
+}
+
+test "the log drops entries while it's down, but not one that it has yet to hand out" {
+  arrivals = [
+    Arrival { at: 0s, event: Event { order: 0, number: 1 } },
+    Arrival { at: 2s, event: Event { order: 1, number: 1 } },
+  ]
+  var simulation = with_retention(arrivals, 5s)
+  while simulation.now < 1s { simulation.step() }
+
+  simulation.down_until[:log] = 30s
+  while simulation.cluster.dropped.is_empty() { simulation.step() }
+  expect simulation.now == 5s
+
+  while simulation.now < 30s { simulation.step() }
+  expect simulation.cluster.dropped.list() == [0]
+
+  while not simulation.is_over() { simulation.step() }
+  check_finished(simulation.cluster)
+  expect simulation.cluster.dropped.list() == [0, 1]
 }

@@ -1,0 +1,50 @@
+// Has the log drop each entry when it's old enough, or else as soon as its consumer is past it.
+import ./cluster { Cluster }
+import ./log { LaneNumber, Position }
+import ./sale { Arrival }
+
+pub type Retention = Duration where 1s <= it <= 8760h, "must be from 1s to 8760h, which is a year"
+
+// Both figures include repeats.
+pub data LogSize { most_held: Size = 0, entry_count: Size = 0 }
+
+pub type Sweeper {
+  pub readonly retention: Retention,
+  pub readonly log_size: LogSize = LogSize {},
+  dropped_count: Size = 0,
+  next: Position = 0,  // Each entry before this has been dropped, or is kept for a worker.
+  kept: Map<LaneNumber, Deque<Position>> = Map(),  // Oldest first, as the worker reads them.
+}
+
+pub fn Sweeper.new(retention: Retention) -> Sweeper { Sweeper { retention } }
+
+// Counts an entry that's arriving. What's due by then has to have been dropped first.
+pub fn Sweeper.note_arrival(edit self) {
+  entry_count = @log_size.entry_count + 1
+  most_held = max(@log_size.most_held, entry_count - @dropped_count)
+  @log_size = LogSize { most_held, entry_count }
+}
+
+// Goes through the entries that are old enough by this time, as far as the live lane has got.
+pub fn Sweeper.sweep(edit self, edit cluster: Cluster, arrivals: [Arrival], time: Duration) {
+  end = cluster.live.window.checkpoint()
+  while @next < end and time - arrivals[@next].at >= @retention {
+    if cluster.drop(@next) {
+      @dropped_count += 1
+    } else {
+      backlog = cluster.live.backlogs.last() else panic("only a cut leaves an entry to a worker")
+      @kept.get_or_insert(backlog.lane_of(cluster.log[@next].order), Deque()).push_back(@next)
+    }
+
+    @next += 1
+  }
+}
+
+// Drops what was kept for this lane's worker, as far as that has got.
+pub fn Sweeper.sweep_lane(edit self, edit cluster: Cluster, lane: LaneNumber) {
+  edit positions = @kept.get(lane) else return
+  while positions.first() is some(position) and cluster.drop(position) {
+    positions.pop_front()
+    @dropped_count += 1
+  }
+}
