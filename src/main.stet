@@ -8,6 +8,7 @@ import ./report
 import ./sale { Arrival, EventsPerOrder, OrderCount, Percent, Sale, Span, logged_by, max_events }
 import ./share { SharePercent }
 import ./simulation { Capacity, CrashCount, Faults, LagRule, LossPercent, MaxLag, Plan, Setup }
+import ./sweeper { Retention }
 import ./timeline { Interval, TooManyRows, max_rows }
 
 const default_split_at = 3h
@@ -27,6 +28,7 @@ data Options {
   max_lag: MaxLag?,                  // instead, cut whenever the live lane is this far behind
   workers: LaneCount = 3,            // catch-up lanes, with a worker for each
   share: SharePercent = 50,          // catch-up work's percent of the turns that both sides want
+  retention: Retention?,             // drop log entries this old, once no consumer needs them
   loss: LossPercent = 1,             // percent of messages that are lost
   repeats: Percent = 2,              // percent of messages and of logged events that are repeated
   late: Percent = 1,                 // percent of messages that are held up for up to 10s
@@ -81,7 +83,14 @@ fn run(options: Options) -> Text {
 
   plan = planned_cut(options, arrivals)
   lag_rule = options.max_lag.map(max_lag => LagRule { max_lag, lane_count: options.workers })
-  one_lane = Setup { capacity: options.capacity, share: options.share, faults, plan: none }
+  one_lane = Setup {
+    capacity: options.capacity,
+    share: options.share,
+    faults,
+    plan: none,
+    retention: options.retention,
+  }
+
   with_cuts = Setup { ..one_lane, plan, lag_rule }
 
   split = simulate_sale(arrivals, plan?.cut, with_cuts, options.every, rng)

@@ -523,3 +523,188 @@ test "a live lane that's down at the limit cuts when it's back" with scenarios {
     }
   })
 }
+
+test "--retention is from 1s to 8760h" with scenarios {
+  (inside, outside) = each(("1s", "999ms"), ("8760h", "8761h"), ("31536000s", "31536001s"))
+  with_tool(() => {
+    expect run_command("--rush-orders 1 --calm-orders 0 --retention {inside}").exit_code == 0
+    expect run_command("--retention {outside}") == CommandResult {
+      exit_code: 2,
+      stderr: "lanes: --retention: must be from 1s to 8760h, which is a year (see --help)\n",
+    }
+  })
+}
+
+test "--help lists --retention" with scenarios {
+  with_tool(() => {
+    expect run_command("--help").stdout.contains("--retention TIME")
+  })
+}
+
+test "a retention shorter than the lag loses no event, and adds only its line" with scenarios {
+  arguments = each(
+    "{small_sale} --crashes 100",
+    "{small_sale} --cut 5000",
+    "--rush 9s --rush-orders 900 --calm-orders 0 --gap 9s --max-lag 5s",
+  )
+  with_tool(() => {
+    dropping = run_command("{arguments} --retention 1s")
+    added = dropping.stdout.strip_prefix(run_command(arguments).stdout) else panic("it changed")
+    expect dropping.exit_code == 0 and added.lines().size == 1
+    expect added.starts_with("The log held at most ")
+  })
+}
+
+test "the log's size counts repeats" with scenarios {
+  arguments = "--rush 1m --rush-orders 100 --calm 5m --calm-orders 100 --gap 30s --repeats 50 "
+    + "--crashes 0 --every 2m --retention 1m"
+  with_tool(() => {
+    expect run_command(arguments) == CommandResult {
+      stdout: """
+        200 orders: 800 events took effect, each once and in sequence.
+        Nothing before the cut was waiting, so the log wasn't split.
+
+           Time  live lag  lanes  backlog #  parked +
+        0:00:00      0.0s  live           0         0
+        0:02:00      0.1s  live           0         0
+        0:04:00      0.0s  live           0         0
+        0:06:00      0.2s  live           0         0
+
+        Delays                events  median   99%  worst
+        New orders, split          0       -     -      -
+        New orders, one lane       0       -     -      -
+        Old orders, split        800    0.2s  1.3s   2.0s
+        Old orders, one lane     800    0.2s  1.3s   2.0s
+
+        Faults: 0 crashes, and 159 lost, 4,879 repeated and 157 late messages.
+        The log held at most 476 entries at once, of 1,195 in all.
+
+        """,
+    }
+  })
+}
+
+test "the log's size is reported with --max-lag" with scenarios {
+  arguments = "--rush 3m --rush-orders 2000 --calm 40m --calm-orders 1000 --gap 20s --crashes 2 "
+    + "--max-lag 45s --every 10m --retention 10m"
+  with_tool(() => {
+    expect run_command(arguments) == CommandResult {
+      stdout: """
+        3,000 orders: 12,000 events took effect, each once and in sequence.
+        The live lane made 2 cuts, and left 4,186 entries to 3 catch-up workers.
+        Catch-up work got 1,114 of the 2,228 turns that both sides wanted. Its share is 50%.
+
+        Cut     time   from     to
+          1  0:01:29  1,295  3,329
+          2  0:02:45  4,718  6,870
+
+           Time  live lag  lanes     backlog #  parked +
+        0:00:00      0.0s  live              0         0
+        0:01:29     45.0s  live              0         0
+        0:01:29      0.0s  live + 3      1,995         0  ############################
+        0:02:31     36.0s  live + 2         65       225  #++++
+        0:02:32     36.9s  live + 1         49       205  #+++
+        0:02:45     45.0s  live + 1          0        87  ++
+        0:02:45      0.0s  live + 3      2,109        87  #############################++
+        0:03:58     24.3s  live + 2          0        92  ++
+        0:03:58     23.0s  live + 1          0        81  ++
+        0:04:04      0.0s  live              0         0
+        0:10:00      0.0s  live              0         0
+        0:20:00      0.2s  live              0         0
+        0:30:00      0.0s  live              0         0
+        0:40:00      0.2s  live              0         0
+
+        Delays                events  median     99%   worst
+        New orders, split      4,572    0.3s   30.5s   32.0s
+        New orders, one lane   4,572    0.3s  5m 38s  5m 39s
+        Old orders, split      7,428   46.5s  1m 08s  1m 10s
+        Old orders, one lane   7,428  2m 40s  5m 32s  5m 39s
+        All orders, split     12,000   31.4s  1m 06s  1m 10s
+        All orders, one lane  12,000  1m 38s  5m 37s  5m 39s
+
+        Faults: 2 crashes, and 707 lost, 1,394 repeated and 725 late messages.
+        The log held at most 8,823 entries at once, of 12,237 in all.
+
+        """,
+    }
+  })
+}
+
+test "entries are dropped during a lull" with scenarios {
+  arguments = "--rush-orders 1 --calm-orders 0 --events 8 --gap 10h --every 12h --retention 6h"
+  with_tool(() => {
+    expect run_command(arguments) == CommandResult {
+      stdout: """
+        1 order: 8 events took effect, each once and in sequence.
+        Nothing before the cut was waiting, so the log wasn't split.
+
+            Time  live lag  lanes  backlog #  parked +
+         0:00:00      0.0s  live           0         0
+        12:00:00      0.0s  live           0         0
+        24:00:00      0.0s  live           0         0
+        36:00:00      0.0s  live           0         0
+
+        Delays                events  median   99%  worst
+        New orders, split          0       -     -      -
+        New orders, one lane       0       -     -      -
+        Old orders, split          8    0.2s  0.4s   0.4s
+        Old orders, one lane       8    0.2s  0.4s   0.4s
+
+        Faults: 16 crashes, and 22 lost, 47 repeated and 23 late messages.
+        The log held at most 2 entries at once, of 8 in all.
+
+        """,
+    }
+  })
+}
+
+test "a log that held one entry says so" with scenarios {
+  arguments = "--rush 0s --rush-orders 1 --calm-orders 0 --events 1 --repeats 0 --crashes 0 "
+    + "--retention 8760h"
+  with_tool(() => {
+    expect run_command(arguments) == CommandResult {
+      stdout: """
+        1 order: 1 event took effect, each once and in sequence.
+        Nothing before the cut was waiting, so the log wasn't split.
+
+           Time  live lag  lanes  backlog #  parked +
+        0:00:00      0.0s  live           0         0
+
+        Delays                events  median   99%  worst
+        New orders, split          0       -     -      -
+        New orders, one lane       0       -     -      -
+        Old orders, split          1    0.1s  0.1s   0.1s
+        Old orders, one lane       1    0.1s  0.1s   0.1s
+
+        Faults: 0 crashes, and 0 lost, 0 repeated and 0 late messages.
+        The log held at most 1 entry at once, of 1 in all.
+
+        """,
+    }
+  })
+}
+
+test "an empty log held no entries" with scenarios {
+  arguments = "--rush-orders 0 --calm-orders 0 --retention 1s"
+  with_tool(() => {
+    expect run_command(arguments) == CommandResult {
+      stdout: """
+        0 orders: 0 events took effect, each once and in sequence.
+        Nothing before the cut was waiting, so the log wasn't split.
+
+           Time  live lag  lanes  backlog #  parked +
+        0:00:00      0.0s  live           0         0
+
+        Delays                events  median  99%  worst
+        New orders, split          0       -    -      -
+        New orders, one lane       0       -    -      -
+        Old orders, split          0       -    -      -
+        Old orders, one lane       0       -    -      -
+
+        Faults: 0 crashes, and 0 lost, 0 repeated and 0 late messages.
+        The log held at most 0 entries at once, of 0 in all.
+
+        """,
+    }
+  })
+}

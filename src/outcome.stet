@@ -6,6 +6,7 @@ import ./log { Position }
 import ./sale { Arrival, are_oldest_first, arrive_in_sequence }
 import ./share { Share }
 import ./simulation { FaultCounts, Setup, Simulation }
+import ./sweeper { LogSize }
 import ./timeline { Cut, Interval, Snapshot, Timeline }
 
 pub data Outcome {
@@ -16,6 +17,7 @@ pub data Outcome {
   effect_count: Size,
   share: Share,
   fault_counts: FaultCounts,
+  log_size: LogSize? = none,  // Only a run with a retention has one.
 }
 
 // `cut` divides old orders from new ones, even in a run that doesn't split. If it's none, the run's
@@ -53,5 +55,6 @@ pub fn simulate_sale(
     effect_count: cluster.store.orders.effects.size,
     share: cluster.store.share,
     fault_counts: simulation.fault_counts,
+    log_size: simulation.sweeper?.log_size,
   }
 }

@@ -3,6 +3,7 @@ import unicode
 import ./delays { Summary }
 import ./outcome { Outcome }
 import ./sale { Sale }
+import ./sweeper { LogSize }
 import ./timeline { Cut, Snapshot }
 
 const bar_width = 30
@@ -16,7 +17,7 @@ pub fn render(sale: Sale, split: Outcome, single: Outcome, trigger: Trigger) -> 
   if trigger is :lag and not split.cuts.is_empty() { sections.push(cut_table(split.cuts)) }
   sections.push(timeline_table(split.snapshots))
   sections.push(delay_table(split, single, trigger))
-  sections.push(describe_faults(split))
+  sections.push(describe_faults(split) + (split.log_size.map(describe_log_size) else ""))
   sections.join("\n")
 }
 
@@ -132,6 +133,11 @@ fn describe_faults(split: Outcome) -> Text {
   "Faults: {counts.crashes.with_noun("crash", "crashes")}, "
     + "and {counts.lost.with_commas()} lost, {counts.repeated.with_commas()} repeated "
     + "and {counts.late.with_commas()} late messages.\n"
+}
+
+fn describe_log_size(size: LogSize) -> Text {
+  "The log held at most {size.most_held.with_noun("entry", "entries")} at once, "
+    + "of {size.entry_count.with_commas()} in all.\n"
 }
 
 expect clock_time(26h + 5m + 9.9s) == "26:05:09"

@@ -114,3 +114,12 @@ test "a run that cut on its lag lists its cuts, adds up their entries, and ends 
 
     """
 }
+
+test "the log's size is the last line, from the run with the split" {
+  trigger = each(Trigger.plan, Trigger.lag)
+  split = Outcome { ..split_run(), log_size: LogSize { most_held: 2345, entry_count: 5067 } }
+  single = Outcome { ..single_run(), log_size: LogSize { most_held: 4111, entry_count: 5068 } }
+  expect render(sample_sale, split, single, trigger)
+    == render(sample_sale, split_run(), single_run(), trigger)
+      + "The log held at most 2,345 entries at once, of 5,067 in all.\n"
+}
