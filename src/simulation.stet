@@ -149,8 +149,8 @@ pub fn Simulation.is_over(self) -> Bool {
 }
 
 // Moves the clock to the next thing that happens, and makes it happen. Returns the event that took
-// effect, if one did.
-pub fn Simulation.step(edit self) -> ignorable Event? {
+// effect, if one did. This and `sweep` are inline because calling them slows every run.
+pub inline fn Simulation.step(edit self) -> ignorable Event? {
   proved require @will_tick_in_time()
   claim @will_tick_in_time()
 
@@ -187,7 +187,7 @@ fn Simulation.book(edit self, at: Duration, action: Action) {
 }
 
 // The log drops entries even while it's down.
-fn Simulation.sweep(edit self, time: Duration) {
+inline fn Simulation.sweep(edit self, time: Duration) {
   if edit @sweeper is some(sweeper) { sweeper.sweep(edit @cluster, @arrivals, time) }
 }
 
