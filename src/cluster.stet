@@ -4,20 +4,23 @@ must only panic explicitly
 
 import bitset { BitSet }
 import ./cutting { cut_is_sound, cut_keeps_what_was_true }
-import ./events { Event, OrderId }
+import ./dropping {
+  finished_entry_took_effect, hands_out_nothing_dropped, spares_live_lane, spares_worker,
+}
+import ./events { Event, OrderId, Status }
 import ./live { Live }
-import ./log { LaneCount, LaneNumber, Position, is_in_sequence, read_batch }
-import ./messages { Consumer, Node }
+import ./log { LaneCount, LaneNumber, Position, is_excerpt, is_in_sequence, read_batch }
+import ./messages { Consumer, Node, Report }
 import ./network { MessageId, Network }
 import ./parking { are_parked_orders_old, oldest_is_safe_to_check, spares_new_orders }
 import ./provenance { lanes_quote_log, message_quotes_log, worker_quotes_log }
 import ./readiness {
   holds_only_assigned, is_batch_assigned, is_parked_in_sequence, is_timely, oldest_is_ready,
-  oldest_may_be_parked,
+  oldest_may_be_parked, parking_keeps_sequence,
 }
 import ./safety {
   Facts, are_cuts_sound, are_lanes_sound, closed_lanes_left_nothing, is_live_sound, is_log_done,
-  is_parked_done, is_true, is_worker_sound, parked_before,
+  is_parked_done, is_skipped, is_true, is_worker_sound, parked_before,
 }
 import ./share { SharePercent }
 import ./store { Store }
@@ -69,6 +72,19 @@ pub type Cluster {
     every _, message in @network.in_flight { is_timely(message, facts(@log, @store, @live)) }
   }
 
+  // No consumer has yet to read an entry that was dropped. See dropping.stet.
+  claim spares_live_lane(@dropped, @live.window)
+  claim every worker in @workers { spares_worker(@dropped, worker, @log, @live.backlogs) }
+
+  // An entry that was dropped stays so, and no later step puts it in a batch. The network may still
+  // deliver or repeat one that the log had sent.
+  claim every method except [drop] { identical(@dropped, old @dropped) }
+  claim every method except [repeat] {
+    every id, message in @network.in_flight {
+      (old @network.in_flight).get(id) == message or hands_out_nothing_dropped(message, @dropped)
+    }
+  }
+
   // No message is from or for a worker that doesn't exist.
   claim every _, message in @network.in_flight {
     if message.lane() is some(lane) { lane < @workers.size }
@@ -80,7 +96,7 @@ pub type Cluster {
     (old @store.orders.effects).is_prefix_of(@store.orders.effects)
   }
 
-  // Nothing but an arrival changes the log, and that only adds to it.
+  // Nothing but an arrival changes what was logged, and that only adds to it.
   claim every method except [append] { @log == old @log }
 
   // The live lane never goes back on what it has settled or skipped.
@@ -120,6 +136,10 @@ fn Cluster.is_needed(self, position: Position) -> Bool {
 // Has the log drop an entry. If a consumer still needs it, that could lose its event, so the log
 // keeps it and this returns false.
 pub fn Cluster.drop(edit self, position: Position) -> Bool {
+  claim every other: Int {
+    @dropped.has(other) == ((old @dropped).has(other) or (result and other == position))
+  }
+
   if @is_needed(position) { return false }
 
   @dropped.add(position)
@@ -197,62 +217,87 @@ pub fn Cluster.deliver(edit self, id: MessageId, now: Duration) {
       if @store.submit(consumer, event) is some(verdict) { @network.send(verdict) }
     }
 
-    :batch(:live, batch) => @live.on_batch(batch, now)
-    :verdict(:live, event, status) => {
-      proof oldest_may_be_parked(@live.window, facts(@log, @store, @live), event)
-      @live.on_verdict(event, status)
-
-      // Parking only adds to a lane, so what was true of it still is.
-      prove every _, other in @network.in_flight { is_true(other, facts(@log, @store, @live)) }
-      prove if is_in_sequence(@log) { is_parked_in_sequence(facts(@log, @store, @live)) }
-      prove are_cuts_sound(facts(@log, @store, @live))
-      prove is_live_sound(@live.window, facts(@log, @store, @live))
-      prove every _, other in @network.in_flight {
-        message_quotes_log(other, facts(@log, @store, @live))
-      }
-
-      prove every worker in @workers { is_worker_sound(worker, facts(@log, @store, @live)) }
+    :batch(:live, batch) => {
+      prove is_excerpt(batch, @log)
+      @live.on_batch(batch, now)
+      prove spares_live_lane(@dropped, @live.window)
     }
+    :verdict(:live, event, status) => @deliver_live_verdict(event, status)
     :join(lane) => if @live.on_join(lane) is some(answer) {
       // The lane had finished all of its earlier work when it last opened.
       prove is_true(answer, facts(@log, @store, @live))
       @network.send(answer)
     }
-    :report(lane, report) => {
-      answer = @live.on_report(lane, report)
-
-      // Taking the messages in flight apart from the answer keeps the proof quick.
-      prove message_quotes_log(answer, facts(@log, @store, @live))
-      prove is_true(answer, facts(@log, @store, @live))
-      prove every _, other in @network.in_flight { is_true(other, facts(@log, @store, @live)) }
-      prove if is_in_sequence(@log) { is_parked_in_sequence(facts(@log, @store, @live)) }
-      prove are_cuts_sound(facts(@log, @store, @live))
-      prove is_live_sound(@live.window, facts(@log, @store, @live))
-      prove every _, other in @network.in_flight {
-        message_quotes_log(other, facts(@log, @store, @live))
-      }
-
-      prove every worker in @workers { is_worker_sound(worker, facts(@log, @store, @live)) }
-      @network.send(answer)
-    }
+    :report(lane, report) => @deliver_report(lane, report)
 
     :assign(work) => @workers[work.assignment.lane].on_assign(work)
     :batch(:worker(lane), batch) => {
       @workers[lane].on_batch(batch, now)
       prove is_worker_sound(@workers[lane], facts(@log, @store, @live))
+      prove spares_worker(@dropped, @workers[lane], @log, @live.backlogs)
     }
     :verdict(:worker(lane), event, status) => {
       @workers[lane].on_verdict(event, status)
       prove is_worker_sound(@workers[lane], facts(@log, @store, @live))
+      prove spares_worker(@dropped, @workers[lane], @log, @live.backlogs)
     }
     :parked(lane, batch) => {
       @workers[lane].on_parked(batch, now)
       prove is_worker_sound(@workers[lane], facts(@log, @store, @live))
+      prove spares_worker(@dropped, @workers[lane], @log, @live.backlogs)
     }
     :close(lane, round) => @workers[lane].on_close(round)
   }
 
   if message.recipient() is :consumer(consumer) { @wake(consumer, now) }
+}
+
+// These two change a lane, and their proofs are far quicker apart from the other messages'.
+fn Cluster.deliver_live_verdict(edit self, event: Event, status: Status) {
+  proved require is_true(:verdict(:live, event, status), facts(@log, @store, @live))
+  proved require if is_in_sequence(@log) {
+    spares_new_orders(:verdict(:live, event, status), facts(@log, @store, @live))
+  }
+
+  spec before = facts(@log, @store, @live)
+  proof oldest_may_be_parked(@live.window, before, event)
+  @live.on_verdict(event, status)
+  prove spares_live_lane(@dropped, @live.window)
+
+  // Parking only adds to a lane, so what was true of it still is.
+  prove every _, other in @network.in_flight { is_true(other, facts(@log, @store, @live)) }
+  prove if is_in_sequence(@log) { is_parked_in_sequence(facts(@log, @store, @live)) } by {
+    parking_keeps_sequence(before, facts(@log, @store, @live), event)
+  }
+
+  prove are_cuts_sound(facts(@log, @store, @live))
+  prove are_lanes_sound(facts(@log, @store, @live))
+  prove is_live_sound(@live.window, facts(@log, @store, @live))
+  prove every _, other in @network.in_flight {
+    message_quotes_log(other, facts(@log, @store, @live))
+  }
+
+  prove every worker in @workers { is_worker_sound(worker, facts(@log, @store, @live)) }
+}
+
+fn Cluster.deliver_report(edit self, lane: LaneNumber, report: Report) {
+  proved require is_true(:report(lane, report), facts(@log, @store, @live))
+
+  answer = @live.on_report(lane, report)
+
+  // Taking the messages in flight apart from the answer keeps the proof quick.
+  prove message_quotes_log(answer, facts(@log, @store, @live))
+  prove is_true(answer, facts(@log, @store, @live))
+  prove every _, other in @network.in_flight { is_true(other, facts(@log, @store, @live)) }
+  prove if is_in_sequence(@log) { is_parked_in_sequence(facts(@log, @store, @live)) }
+  prove are_cuts_sound(facts(@log, @store, @live))
+  prove is_live_sound(@live.window, facts(@log, @store, @live))
+  prove every _, other in @network.in_flight {
+    message_quotes_log(other, facts(@log, @store, @live))
+  }
+
+  prove every worker in @workers { is_worker_sound(worker, facts(@log, @store, @live)) }
+  @network.send(answer)
 }
 
 pub fn Cluster.lose(edit self, id: MessageId) { _ = @network.remove(id) }
@@ -298,6 +343,23 @@ pub fn Cluster.is_caught_up(self) -> Bool {
 
 pub proof fn only_logged_events_take_effect(cluster: Cluster) {
   claim every event in cluster.store.orders.effects { cluster.log.has(event) }
+}
+
+// A dropped entry's event has taken effect, or is in the live lane's own list of what it parked.
+pub proof fn dropping_loses_no_event(cluster: Cluster) {
+  claim every position, event in cluster.log {
+    if cluster.dropped.has(position) {
+      cluster.store.orders.effects.has(event)
+        or any lane in cluster.live.lanes { lane.parked.has(event) }
+    }
+  } by {
+    state = facts(cluster.log, cluster.store, cluster.live)
+    if cluster.dropped.has(position) and is_skipped(state, position, state.backlogs.size) {
+      worker = cluster.workers[event.order % cluster.workers.size]
+      prove spares_worker(cluster.dropped, worker, cluster.log, state.backlogs)
+      finished_entry_took_effect(worker, state, position)
+    }
+  }
 }
 
 pub proof fn live_lane_waits_for_predecessors(cluster: Cluster) {

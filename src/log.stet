@@ -85,6 +85,13 @@ pub fn read_batch(events: [Event], fetch: Fetch, dropped: BitSet = BitSet.new())
     every entry in result.entries { is_assigned(entry, part) }
   }
 
+  // It holds nothing that was dropped, and nothing else makes it stop early.
+  claim every entry in result.entries { not dropped.has(entry.position) }
+  claim result.entries.size == fetch.limit
+    or result.next >= events.size
+    or (fetch.assignment is some(part) and result.next >= part.backlog.cut)
+    or (dropped.has(result.next) and is_wanted(fetch.assignment, events[result.next]))
+
   end = if fetch.assignment is some(part) {
     min(part.backlog.cut, events.size)
   } else {

@@ -8,7 +8,8 @@ import ./messages { Message }
 import ./orders { is_predecessor_done }
 import ./provenance { worker_quotes_log }
 import ./safety {
-  Facts, are_cuts_sound, is_for_lane, is_live_sound, is_worker_sound, parked_before,
+  Facts, are_cuts_sound, are_lanes_sound, is_for_lane, is_live_sound, is_worker_sound,
+  parked_before,
 }
 import ./window { Window }
 import ./worker { Worker }
@@ -75,6 +76,22 @@ pub proof fn oldest_may_be_parked(window: Window, facts: Facts, event: Event) {
     parked = facts.lanes[backlog.lane_of(event.order)].parked
     is_predecessor_ahead(facts, event, backlog.cut, parked, parked.size)
   }
+}
+
+// `after` is `before`, but the event may have been parked.
+pub proof fn parking_keeps_sequence(before: Facts, after: Facts, event: Event) {
+  require identical(after, Facts { ..before, lanes: after.lanes })
+  require after.lanes.size == before.lanes.size, are_lanes_sound(before)
+  require every number, lane in before.lanes {
+    after.lanes[number].parked_ends == lane.parked_ends
+      and (after.lanes[number].parked == lane.parked
+        or (after.lanes[number].parked == lane.parked + [event]
+          and before.backlogs.last() is some(backlog)
+          and is_predecessor_ahead(before, event, backlog.cut, lane.parked, lane.parked.size)))
+  }
+
+  require is_parked_in_sequence(before)
+  claim is_parked_in_sequence(after)
 }
 
 pub proof fn oldest_is_ready(worker: Worker, facts: Facts) {

@@ -131,7 +131,7 @@ pub spec fn is_worker_sound(worker: Worker, facts: Facts) -> Bool {
   lane = worker.lane
   if lane >= facts.lanes.size { return false }
   facts.lanes[lane].opened_in <= worker.round < facts.backlogs.size and match worker.stage {
-    :joining => true
+    :joining => worker.round == facts.lanes[lane].opened_in
     :backlog(work) => work.assignment.lane == lane
       and work.round == worker.round
       and is_due(facts, work)
