@@ -102,6 +102,15 @@ pub type Simulation {
     if (old self).will_tick_in_time() { @will_tick_in_time() }
   }
 
+  // No entry is dropped before it has been in the log for the retention, and none without one.
+  claim every position: Int {
+    if @cluster.dropped.has(position) { @is_old_enough(position) }
+  }
+  claim @sweeper?.retention == @setup.retention
+  claim if @sweeper is some(sweeper) {
+    every position in 0..sweeper.next { @is_old_enough(position) }
+  }
+
   // The count of crashes grows by the number of running nodes that go down. That leaves out the
   // clock's last instant, after 36,000 years, when a downtime would end as it began.
   claim every method {
@@ -110,6 +119,13 @@ pub type Simulation {
         == down_count(@down_until, @now) - down_count(old @down_until, @now)
     }
   }
+
+// This is in microseconds, since arithmetic on a Duration is clamped.
+spec fn Simulation.is_old_enough(self, position: Int) -> Bool {
+  retention = @setup.retention else return false
+  arrival = @arrivals.get(position) else return false
+  arrival.at.micros() + retention.micros() <= @now.micros()
+}
 
 // How many nodes are down at this time.
 spec fn down_count(down_until: Map<Node, Duration>, time: Duration) -> Int {
@@ -188,6 +204,8 @@ fn Simulation.book(edit self, at: Duration, action: Action) {
 
 // The log drops entries even while it's down.
 inline fn Simulation.sweep(edit self, time: Duration) {
+  proved require time <= @now
+
   if edit @sweeper is some(sweeper) { sweeper.sweep(edit @cluster, @arrivals, time) }
 }
 

@@ -11,10 +11,13 @@ pub data LogSize { most_held: Size = 0, entry_count: Size = 0 }
 pub type Sweeper {
   pub readonly retention: Retention,
   pub readonly log_size: LogSize = LogSize {},
+  pub readonly next: Position = 0,  // Each entry before this was dropped, or is kept for a worker.
   dropped_count: Size = 0,
-  next: Position = 0,  // Each entry before this has been dropped, or is kept for a worker.
   kept: Map<LaneNumber, Deque<Position>> = Map(),  // Oldest first, as the worker reads them.
 }
+  claim every _, positions in @kept {
+    every position in positions { position < @next }
+  }
 
 pub fn Sweeper.new(retention: Retention) -> Sweeper { Sweeper { retention } }
 
