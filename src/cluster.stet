@@ -356,7 +356,6 @@ pub proof fn dropping_loses_no_event(cluster: Cluster) {
     state = facts(cluster.log, cluster.store, cluster.live)
     if cluster.dropped.has(position) and is_skipped(state, position, state.backlogs.size) {
       worker = cluster.workers[event.order % cluster.workers.size]
-      prove spares_worker(cluster.dropped, worker, cluster.log, state.backlogs)
       finished_entry_took_effect(worker, state, position)
     }
   }
