@@ -2,20 +2,21 @@
 # Runs the built program on the default sale with --retention.
 set -eu
 
-# Checks that the option adds this figure to the report, and changes nothing else.
+# Checks that the option adds this figure to the report in `plain`, and changes nothing else.
 expect_held() {
-  most=$1 retention=$2
-  shift 2
-  "$PROGRAM" "$@" > expected
-  echo "The log held at most $most entries at once, of 652,835 in all." >> expected
-  "$PROGRAM" "$@" --retention "$retention" > out
-  diff expected out
+  most=$1
+  shift
+  "$PROGRAM" "$@" > out
+  echo "The log held at most $most entries at once, of 652,835 in all." | cat plain - | diff - out
 }
 
-expect_held 495,556 5h --every 1h
-expect_held 652,835 8760h
+"$PROGRAM" --every 1h > plain
+expect_held 495,556 --every 1h --retention 5h
+expect_held 652,835 --every 1h --retention 8760h
 
-# The consumers fall hours behind these, so the log keeps what they still need.
-expect_held 242,128 1h
-expect_held 233,046 1s
-expect_held 72,955 1s --max-lag 5m
+# The consumers fall further behind than these, so the log keeps what they still need.
+expect_held 242,128 --every 1h --retention 1h
+expect_held 233,046 --every 1h --retention 1s
+
+"$PROGRAM" --max-lag 5m > plain
+expect_held 72,955 --max-lag 5m --retention 1s
