@@ -116,6 +116,30 @@ runs by the rows for all orders.
 - Each cut adds two rows to the timeline, and one for each lane that closes afterward. So
   `--max-lag 1s --workers 100` is refused for its rows.
 
+## Dropping old entries
+
+With `--retention`, from 1s to 8760h, the log drops each entry when it has been there that long. The
+report then ends with how much room the log needed, counting repeats, and is otherwise the same.
+
+    tmp/main --retention 5h
+
+    ...
+    Faults: 20 crashes, and 27,134 lost, 52,669 repeated and 26,806 late messages.
+    The log held at most 495,556 entries at once, of 652,835 in all.
+
+**The log keeps an entry for longer if a consumer still needs it,** since dropping it could lose an
+event. It goes as soon as that consumer's saved checkpoint is past it. So a shorter retention saves
+room only down to what the consumers have yet to get through. For the default sale:
+
+| `--retention` | Most entries held | With `--max-lag 5m` |
+|-:|-:|-:|
+| 5h | 495,556 | 495,556 |
+| 1h | 242,128 | 242,128 |
+| 10m | 233,046 | 82,297 |
+| 1s | 233,046 | 72,955 |
+
+It's the simulated log that shrinks. The command takes as much memory as ever.
+
 ## Limits
 
 A run that's past a limit is refused with one line on standard error, and exits with 2.
@@ -173,7 +197,9 @@ it leaves the live lane less than those 13, at about 75%. Then new orders pay fo
 
 There are four kinds of node, which share nothing but [messages](src/messages.stet).
 
-- The [log](src/log.stet) hands out events in batches.
+- The [log](src/log.stet) hands out events in batches. With `--retention`, a
+  [sweeper](src/sweeper.stet) has it drop old entries. That sends no message, so as the one
+  exception, the log is shown the consumers' saved checkpoints.
 - The [order store](src/store.stet) applies one event in each turn, and only an order's next. When
   live and catch-up work both want a turn, the [share](src/share.stet) decides.
 - The [live lane](src/live.stet) asks the store whether an event's predecessor is done. If so it
@@ -197,7 +223,7 @@ messages are lost, late or repeated. [safety.stet](src/safety.stet) has the main
 [cutting.stet](src/cutting.stet) carries it across a cut.
 
 - An order's events take effect in sequence from 1, none twice, and no effect is taken back.
-- Only events that are in the log take effect ([provenance.stet](src/provenance.stet)).
+- Only events that were logged take effect ([provenance.stet](src/provenance.stet)).
 - The live lane asks the store to apply an event only when its predecessor has taken effect.
 - An event is parked only for its order's lane, and only while that lane is open.
 - When a lane is closed, all of its backlogs and all that was parked for it have taken effect. Its
@@ -206,6 +232,10 @@ messages are lost, late or repeated. [safety.stet](src/safety.stet) has the main
   lane got earlier has taken effect.
 - No event is lost: once the live lane has reached the end of the log and the workers have retired,
   every logged event has taken effect. A simulation isn't over until that's so of the whole sale.
+- No entry is dropped that a consumer has yet to read, or would read again after a crash
+  ([dropping.stet](src/dropping.stet)). A dropped entry's event has taken effect, or is parked.
+- An entry that was dropped stays so, and the log never puts it in another batch. A batch that was
+  already on its way may still arrive.
 - The store uses a turn whenever work is in its queues. Over any stretch of the turns that both
   sides have work queued for, each gets its share to within one turn.
 - No request is passed over ([waiting.stet](src/waiting.stet)). The store queues any submitted event
@@ -232,6 +262,8 @@ And of the command itself:
 - With `--max-lag`, a live lane that has been up for a tenth of a second never lags by more than the
   limit plus that tenth, even across a lull ([lagging.stet](src/lagging.stet)). That it cuts no
   sooner than it should is only tested.
+- After each step of a simulation, every entry that has been dropped is at least as old as its
+  retention, and with no retention none is dropped. That entries are dropped at all is only tested.
 - In each step of a simulation, the count of crashes grows by the number of running nodes that go
   down. That's so until the clock runs out, after 36,000 years.
 
@@ -246,6 +278,9 @@ they take it that a node saves its state before it sends, since each step is ato
   and crashing any node that has something to forget, through one cut or many.
 - **That `--max-lag` cuts just when the lag is at the limit,** after the newest entry, and that
   until its second cut the run is the same as one with `--split-at`.
+- **That `--retention` drops each entry as soon as it may,** even in a lull or while the log is
+  down, and changes nothing else in a run. The entries that are held, and the most at once, are
+  compared with a plain observer's.
 - **That jumping the clock over a lull** keeps a long sale quick, and doesn't skew its delays.
 - **That new orders are quick,** and not merely unparked, in the default sale and a small one.
 - **That a share of turns is a share of effects,** given [enough workers](#when-the-share-decides).

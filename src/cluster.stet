@@ -1,5 +1,6 @@
 // All of the nodes, and the network between them. Each method is one thing that can happen next,
-// and they can be called in any order. Nodes learn about each other only from messages.
+// and they can be called in any order. Nodes learn about each other only from messages, except
+// that the log is shown what the consumers have saved before it drops an entry.
 must only panic explicitly
 
 import bitset { BitSet }

@@ -1,7 +1,7 @@
 // Why only logged events take effect. None of this runs.
 //
-// Every event that's in a message, in hand, parked or queued was copied from the log, and the log
-// only grows.
+// Every event that's in a message, in hand, parked or queued was copied from the log, and what was
+// logged stays logged, even when its entry is dropped.
 import ./log { is_excerpt }
 import ./messages { Message }
 import ./safety { Facts }
