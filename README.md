@@ -195,11 +195,11 @@ it leaves the live lane less than those 13, at about 75%. Then new orders pay fo
 
 ## How it works
 
-There are four kinds of node, which share nothing but [messages](src/messages.stet).
+There are four kinds of node, which talk by [messages](src/messages.stet). Only cutting the log and
+dropping its entries [need none](#where-the-proofs-stop).
 
 - The [log](src/log.stet) hands out events in batches. With `--retention`, a
-  [sweeper](src/sweeper.stet) has it drop old entries. That sends no message, so as the one
-  exception, the log is shown the consumers' saved checkpoints.
+  [sweeper](src/sweeper.stet) has it drop old entries.
 - The [order store](src/store.stet) applies one event in each turn, and only an order's next. When
   live and catch-up work both want a turn, the [share](src/share.stet) decides.
 - The [live lane](src/live.stet) asks the store whether an event's predecessor is done. If so it
@@ -220,7 +220,8 @@ them a clock and faults.
 
 These hold for any log, any number of cuts and any order of steps, whatever crashes, and whichever
 messages are lost, late or repeated. [safety.stet](src/safety.stet) has the main argument, and
-[cutting.stet](src/cutting.stet) carries it across a cut.
+[cutting.stet](src/cutting.stet) carries it across a cut. A *consumer* is the live lane or a worker,
+and its *checkpoint* is its saved place in its work.
 
 - An order's events take effect in sequence from 1, none twice, and no effect is taken back.
 - Only events that were logged take effect ([provenance.stet](src/provenance.stet)).
@@ -228,26 +229,28 @@ messages are lost, late or repeated. [safety.stet](src/safety.stet) has the main
 - An event is parked only for its order's lane, and only while that lane is open.
 - When a lane is closed, all of its backlogs and all that was parked for it have taken effect. Its
   worker is retired only while it's closed.
-- A worker takes nothing in hand from a backlog, or from a round's parked events, until all that its
-  lane got earlier has taken effect.
+- A worker starts on a backlog, or on a round's parked events, only when all of its lane's earlier
+  work has taken effect.
 - No event is lost: once the live lane has reached the end of the log and the workers have retired,
   every logged event has taken effect. A simulation isn't over until that's so of the whole sale.
 - No entry is dropped that a consumer has yet to read, or would read again after a crash
   ([dropping.stet](src/dropping.stet)). A dropped entry's event has taken effect, or is parked.
 - An entry that was dropped stays so, and the log never puts it in another batch. A batch that was
   already on its way may still arrive.
-- The store uses a turn whenever work is in its queues. Over any stretch of the turns that both
-  sides have work queued for, each gets its share to within one turn.
+- A turn of the store always goes to a queued request, if there is one. Over any stretch of the
+  turns for which both the live lane and catch-up work have a request queued, each side gets its
+  share to within one turn. That can be [less of the store](#when-the-share-decides) than it sounds.
 - No request is passed over ([waiting.stet](src/waiting.stet)). The store queues any submitted event
   that's next in its order. One that's nth in its side's queue takes effect within 100n/p turns,
   rounded up, where p is that side's percentage, unless the store crashes first.
-- The store changes only by a turn, by a request in its sender's name, or by its own crash.
-- A crash empties the store's queues, or takes a consumer back to its checkpoint, empty-handed.
+- A request joins its own side's queue. Only requests, turns and its own crashes change the store.
+- When the store crashes, it loses its queues. When a consumer does, it forgets the events that it
+  had in hand and goes back to its checkpoint.
 - No message makes a node's indexes, arithmetic or contracts fail, unless a counter overflows. The
   nodes have no `panic` calls either, though no claim forbids adding one.
 
-Two more need a log that first holds each order's events in sequence. It's proved that the log of
-every sale that the command makes up does.
+Two more hold if each order's events first reach the log in sequence. That's proved of every sale
+that the command makes up.
 
 - An order is never parked unless a cut skipped one of its entries, so a new order never is
   ([parking.stet](src/parking.stet)).
@@ -260,16 +263,25 @@ And of the command itself:
   ever made up.
 - A timeline never holds more than 1,000,000 rows, and refuses a row only when it has that many.
 - With `--max-lag`, a live lane that has been up for a tenth of a second never lags by more than the
-  limit plus that tenth, even across a lull ([lagging.stet](src/lagging.stet)). That it cuts no
-  sooner than it should is only tested.
+  limit plus that tenth, even across a lull ([lagging.stet](src/lagging.stet)). That's no bound on
+  an order's delay. That it cuts no sooner than it should is only tested.
 - After each step of a simulation, every entry that has been dropped is at least as old as its
   retention, and with no retention none is dropped. That entries are dropped at all is only tested.
 - In each step of a simulation, the count of crashes grows by the number of running nodes that go
   down. That's so until the clock runs out, after 36,000 years.
 
-The proofs stop in three places. They don't say that anything ever happens: that a request reaches
-the store, or is sent again after a crash, is only tested. They count turns and not seconds. And
-they take it that a node saves its state before it sends, since each step is atomic here.
+### Where the proofs stop
+
+- **They don't say that work gets done.** That a request reaches the store, that it's sent again
+  after a crash, and that the store takes its turns are only tested. A request's wait is bounded in
+  turns, and not in seconds.
+- **They don't cover the report,** or that the options reach the simulation. Those are only tested.
+- **They assume that a node saves its state before it sends,** and never crashes in mid-step.
+- **A cut needs no message.** The simulator sees the live lag and the log's end directly, even while
+  the log is down, and the bound on lag depends on that. It also starts the reopened lanes' workers
+  at once, in place of their old ones.
+- **Nor does dropping an entry.** The log sees the consumers' checkpoints directly, and keeps what
+  they still need. A log that dropped by age alone could lose events.
 
 ## What's only tested
 
