@@ -29,6 +29,15 @@ test "an event that two lanes submit at once takes effect once" {
   expect store.orders.effects == [first_of(1)]
 }
 
+test "a request whose event has taken effect doesn't make its side want a turn" {
+  var store = Store.new(50)
+  _ = store.submit(:live, first_of(1))
+  _ = store.submit(:worker(0), first_of(1))
+
+  _ = store.take_turn()
+  expect not store.live_waits() and not store.catch_up_waits()
+}
+
 test "catch-up work keeps its share though the store crashes after every turn" {
   var store = Store.new(10)
   for turn in 0..100 {

@@ -32,3 +32,13 @@ for seed in 1 2 3; do
   } END { print count + 0 }' out)
   [ "$openings" -ge 2 ] || fail "the lanes didn't close and reopen"
 done
+
+# After the rush, 4 events arrive a second and the store can take 5. However often the log is cut,
+# no event takes two turns, so the backlog shrinks.
+"$PROGRAM" --max-lag 1s --capacity 5 --share 60 --events 1 --crashes 0 --rush-orders 36000 \
+  --calm-orders 100000 > out
+turns=$(sed -n 's/^Catch-up work got .* of the \([0-9,]*\) turns.*/\1/p' out | tr -d ,)
+[ "$turns" -le 136000 ] || fail "136,000 events took $turns turns"
+
+backlog_at() { awk -v at="$1" '$1 == at { gsub(/,|\+ [0-9]+/, ""); print $4; exit }' out; }
+[ "$(backlog_at 4:00:00)" -lt "$(backlog_at 1:00:00)" ] || fail "the backlog didn't shrink"
