@@ -418,6 +418,28 @@ test "the log is cut exactly when the lag is at its limit, and the sale ends, th
   check_finished(simulation.cluster)
 }
 
+test "every turn makes an event take effect, however often the log is cut, through any faults" (
+  seed: Int,
+  share: SharePercent,
+  loss_percent: Rough,
+  repeat_percent: Rough,
+  late_percent: Rough,
+  crashes: Rough,
+) {
+  set_time_limit(120s)
+  var rng = random.new(seed)
+  arrivals = tiny_sale.arrivals(edit rng)
+  faults = Faults { loss_percent, repeat_percent, late_percent, crashes }
+
+  // The store is slow, so requests are still queued when the log is cut.
+  setup = Setup { ..lag_setup(1s, rng.between(1, 4), faults), capacity: 2, share }
+  var simulation = Simulation.new(arrivals, setup, rng)
+  while not simulation.is_over() {
+    is_turn = simulation.agenda.peek()?.action == :turn
+    expect (simulation.step() is not none) == is_turn
+  }
+}
+
 test "a lag of exactly the limit is cut, or as soon as the live lane is back" {
   (back_at, cut_at) = each((0s, 2s), (20.05s, 20.1s))
   arrivals = orders_at_once(100)

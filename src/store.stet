@@ -70,6 +70,11 @@ pub fn Store.submit(edit self, consumer: Consumer, event: Event) -> Message? {
 
 // Applies one waiting event, and returns the answer for its consumer.
 pub fn Store.take_turn(edit self) -> Message? {
+  // A turn that either side wants makes an event take effect.
+  claim @orders.effects.size
+    == old @orders.effects.size
+      + if (old self).live_waits() or (old self).catch_up_waits() { 1 } else { 0 }
+
   // A turn is used whenever there's work, and every turn that both sides want is counted against
   // the share, for the side that was really served.
   claim (result is none) == not ((old self).live_waits() or (old self).catch_up_waits())
