@@ -27,6 +27,7 @@
 12. No entry is dropped before it has been in the log for `--retention`, and none without it.
 13. Once the log has dropped an entry, it never hands that entry to anyone.
 14. No entry is dropped while a consumer has yet to read it, or would read it again after a crash.
+15. Every turn of the store makes an event take effect.
 
 ## Other rules
 - An order is old if its first event is before the cut, and all of its events then count as old,
@@ -56,7 +57,9 @@
 - The share is of the store's turns that both sides want, so it applies to work that has reached the
   store. A turn that one side can't use goes to the other, and isn't owed back. Asking where an
   event stands takes no turn. There's one share for all cuts, counted over the whole run. A request
-  that the live lane sent before a cut still takes one of the live lane's turns.
+  that the live lane sent before a cut keeps its place in the live lane's queue.
+- When an event takes effect, every request that's queued for it, on either side, leaves its queue
+  and is answered at once. The turn counts only for the side that the share picked.
 - A consumer has about 8 events in hand, and asks again after a second with no answer. That's why
   one consumer can't use the whole store.
 - Consumers don't back off. They ask again every second, even for a request that's queued.

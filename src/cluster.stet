@@ -189,11 +189,11 @@ pub fn Cluster.wake(edit self, consumer: Consumer, now: Duration) {
 pub fn Cluster.take_turn(edit self) {
   claim identical(@store, (old @store).after(:turn))
 
-  answer = @store.take_turn()
+  answers = @store.take_turn()
 
   // A turn only adds an effect, so what was true still is.
   prove every _, other in @network.in_flight { is_true(other, facts(@log, @store, @live)) }
-  if answer is some(verdict) { @network.send(verdict) }
+  @network.send_all(answers)
 }
 
 pub fn Cluster.deliver(edit self, id: MessageId, now: Duration) {

@@ -6,7 +6,7 @@ part waiting
 
 import ./events { Event }
 import ./messages { Consumer, Message }
-import ./orders { Orders, is_predecessor_done }
+import ./orders { Orders }
 import ./share { Share, SharePercent }
 
 data Request { consumer: Consumer, event: Event }
@@ -22,9 +22,9 @@ pub type Store {
   claim every request in @live_queue { request.consumer is :live }
   claim every request in @catch_up_queue { request.consumer is :worker(_) }
 
-  // A request's turn is never spent on refusing it.
-  claim every request in @live_queue { is_predecessor_done(@orders.effects, request.event) }
-  claim every request in @catch_up_queue { is_predecessor_done(@orders.effects, request.event) }
+  // A turn is never spent on refusing a request, or on an event that has taken effect.
+  claim every request in @live_queue { @orders.status(request.event) is :ready }
+  claim every request in @catch_up_queue { @orders.status(request.event) is :ready }
 
   // Only a turn moves the share's counts, and nothing changes its percentage.
   claim every method except [take_turn] { @share == old @share }
@@ -68,8 +68,9 @@ pub fn Store.submit(edit self, consumer: Consumer, event: Event) -> Message? {
   none
 }
 
-// Applies one waiting event, and returns the answer for its consumer.
-pub fn Store.take_turn(edit self) -> Message? {
+// Applies one waiting event, and answers every request for it, starting with the one whose turn it
+// was.
+pub fn Store.take_turn(edit self) -> List<Message> {
   // A turn that either side wants makes an event take effect.
   claim @orders.effects.size
     == old @orders.effects.size
@@ -77,22 +78,35 @@ pub fn Store.take_turn(edit self) -> Message? {
 
   // A turn is used whenever there's work, and every turn that both sides want is counted against
   // the share, for the side that was really served.
-  claim (result is none) == not ((old self).live_waits() or (old self).catch_up_waits())
+  claim result.is_empty() == not ((old self).live_waits() or (old self).catch_up_waits())
   claim @share.contested_turns
     == old @share.contested_turns
       + if (old self).live_waits() and (old self).catch_up_waits() { 1 } else { 0 }
   claim @share.catch_up_turns
     == old @share.catch_up_turns
-      + if (old self).live_waits() and result is some(:verdict(:worker(_), _, _)) { 1 } else { 0 }
+      + if (old self).live_waits() and result.first() is some(:verdict(:worker(_), _, _)) {
+        1
+      } else {
+        0
+      }
 
-  side = try @share.pick(@live_waits(), @catch_up_waits())
-  request = match side {
-    :live => @live_queue.remove(0)
-    :catch_up => @catch_up_queue.remove(0)
+  side = @share.pick(@live_waits(), @catch_up_waits()) else return []
+  event = if side is :live { @live_queue[0].event } else { @catch_up_queue[0].event }
+  @orders.apply(event)
+
+  senders = match side {
+    :live => remove_event(edit @live_queue, event) + remove_event(edit @catch_up_queue, event)
+    :catch_up => remove_event(edit @catch_up_queue, event) + remove_event(edit @live_queue, event)
   }
 
-  @orders.apply(request.event)
-  @verdict(request.consumer, request.event)
+  senders.map(consumer => Message.verdict(consumer, event, :done))
+}
+
+// Returns who had asked for it.
+fn remove_event(edit queue: List<Request>, event: Event) -> List<Consumer> {
+  senders = queue.filter(request => request.event == event).map(request => request.consumer)
+  queue.retain(request => request.event != event)
+  senders
 }
 
 // The share is saved with the orders, or frequent crashes could starve catch-up work.

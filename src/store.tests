@@ -6,8 +6,8 @@ test "an event takes effect in a turn, and a repeat is answered without one" {
   expect store.submit(:live, first_of(1)) is none
   expect store.orders.effects.is_empty()
 
-  expect store.take_turn() == Message.verdict(:live, first_of(1), :done)
-  expect store.take_turn() is none
+  expect store.take_turn() == [Message.verdict(:live, first_of(1), :done)]
+  expect store.take_turn().is_empty()
   expect store.submit(:live, first_of(1)) == Message.verdict(:live, first_of(1), :done)
   expect store.orders.effects == [first_of(1)]
 }
@@ -16,16 +16,16 @@ test "an early event is refused" {
   second = Event { order: 1, number: 2 }
   var store = Store.new(50)
   expect store.submit(:worker(0), second) == Message.verdict(:worker(0), second, :early)
-  expect store.take_turn() is none
+  expect store.take_turn().is_empty()
 }
 
-test "an event that two lanes submit at once takes effect once" {
+test "an event that two lanes submit at once takes one turn, and both are told that it's done" {
   var store = Store.new(50)
   _ = store.submit(:live, first_of(1))
   _ = store.submit(:worker(0), first_of(1))
 
-  expect store.take_turn() == Message.verdict(:live, first_of(1), :done)
-  expect store.take_turn() == Message.verdict(:worker(0), first_of(1), :done)
+  expect store.take_turn()
+    == [Message.verdict(:live, first_of(1), :done), :verdict(:worker(0), first_of(1), :done)]
   expect store.orders.effects == [first_of(1)]
 }
 
@@ -47,7 +47,7 @@ test "catch-up work keeps its share though the store crashes after every turn" {
     store.crash()
   }
 
-  expect store.take_turn() is none
+  expect store.take_turn().is_empty()
   expect store.orders.effects.count(event => event.order >= 1000) == 10
 }
 
@@ -55,7 +55,7 @@ test "each side's requests are served oldest first, and asking again keeps a req
   var store = Store.new(50)
   for order in [0, 1, 2, 0] { _ = store.submit(:worker(order), first_of(order)) }
   for order in [10, 11, 12, 10] { _ = store.submit(:live, first_of(order)) }
-  while store.take_turn() is not none {}
+  while not store.take_turn().is_empty() {}
 
   expect store.orders.effects.map(event => event.order) == [10, 0, 11, 1, 12, 2]
 }
