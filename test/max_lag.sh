@@ -42,3 +42,8 @@ turns=$(sed -n 's/^Catch-up work got .* of the \([0-9,]*\) turns.*/\1/p' out | t
 
 backlog_at() { awk -v at="$1" '$1 == at { gsub(/,|\+ [0-9]+/, ""); print $4; exit }' out; }
 [ "$(backlog_at 4:00:00)" -lt "$(backlog_at 1:00:00)" ] || fail "the backlog didn't shrink"
+
+# A busy store and the shortest limit leave a long queue of the live lane's requests.
+timeout 90 "$PROGRAM" --max-lag 1s --capacity 10 --share 90 --events 1 --calm-orders 2000000 \
+  --calm 48h > out || fail "a tenth of the largest sale failed, or took 90s"
+grep -q '^2,080,000 orders: 2,080,000 events took effect' out || fail "the sale didn't finish"
