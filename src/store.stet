@@ -7,42 +7,52 @@ part waiting
 import ./events { Event }
 import ./messages { Consumer, Message }
 import ./orders { Orders }
+import ./request_queue { RequestQueue }
 import ./share { Share, SharePercent }
-
-data Request { consumer: Consumer, event: Event }
 
 pub type Store {
   pub readonly orders: Orders = Orders.new(),
   pub readonly share: Share,
 
   // A crash loses the queues.
-  live_queue: List<Request> = [],
-  catch_up_queue: List<Request> = [],
+  live_queue: RequestQueue = RequestQueue.new(),
+  catch_up_queue: RequestQueue = RequestQueue.new(),
 }
-  claim every request in @live_queue { request.consumer is :live }
-  claim every request in @catch_up_queue { request.consumer is :worker(_) }
+  claim every _, senders in @live_queue.senders {
+    every sender in senders { sender is :live }
+  }
+  claim every _, senders in @catch_up_queue.senders {
+    every sender in senders { sender is :worker(_) }
+  }
 
   // A turn is never spent on refusing a request, or on an event that has taken effect.
-  claim every request in @live_queue { @orders.status(request.event) is :ready }
-  claim every request in @catch_up_queue { @orders.status(request.event) is :ready }
+  claim holds_only_ready(@live_queue, @orders) and holds_only_ready(@catch_up_queue, @orders)
 
   // Only a turn moves the share's counts, and nothing changes its percentage.
   claim every method except [take_turn] { @share == old @share }
   claim every method { @share.percent == old @share.percent }
+
+// A place is kept only for an event that's next in its order, or else has taken effect.
+spec fn holds_only_ready(queue: RequestQueue, orders: Orders) -> Bool {
+  (every event, _ in queue.senders { orders.status(event) is :ready })
+    and every event in queue.places { queue.senders.has(event) or orders.effects.has(event) }
+}
 
 pub fn Store.new(percent: SharePercent) -> Store { Store { share: Share.new(percent) } }
 
 // Every event that has taken effect, or is queued to, is one of these.
 pub spec fn Store.holds_only(self, events: [Event]) -> Bool {
   (every event in @orders.effects { events.has(event) })
-    and (every request in @live_queue { events.has(request.event) })
-    and every request in @catch_up_queue { events.has(request.event) }
+    and (every event, _ in @live_queue.senders { events.has(event) })
+    and every event, _ in @catch_up_queue.senders { events.has(event) }
 }
 
 // Every worker that has a request queued is one of the first `count`.
 pub spec fn Store.serves_only_workers(self, count: Int) -> Bool {
-  every request in @catch_up_queue {
-    if request.consumer is :worker(lane) { lane < count }
+  every _, senders in @catch_up_queue.senders {
+    every sender in senders {
+      if sender is :worker(lane) { lane < count }
+    }
   }
 }
 
@@ -58,13 +68,13 @@ pub fn Store.verdict(self, consumer: Consumer, event: Event) -> Message {
 // Queues an event that's next in its order. Any other is answered at once.
 pub fn Store.submit(edit self, consumer: Consumer, event: Event) -> Message? {
   claim if (old @orders).status(event) is :ready {
-    (if consumer is :live { @live_queue } else { @catch_up_queue }).has(Request { consumer, event })
+    (if consumer is :live { @live_queue } else { @catch_up_queue }).has(consumer, event)
   }
 
   if @orders.status(event) is not :ready { return @verdict(consumer, event) }
 
   edit queue = if consumer is :live { @live_queue } else { @catch_up_queue }
-  _ = queue.push_unique(Request { consumer, event })
+  queue.add(consumer, event)
   none
 }
 
@@ -91,28 +101,21 @@ pub fn Store.take_turn(edit self) -> List<Message> {
       }
 
   side = @share.pick(@live_waits(), @catch_up_waits()) else return []
-  event = if side is :live { @live_queue[0].event } else { @catch_up_queue[0].event }
+  event = if side is :live { @live_queue.places[0] } else { @catch_up_queue.places[0] }
   @orders.apply(event)
 
   senders = match side {
-    :live => remove_event(edit @live_queue, event) + remove_event(edit @catch_up_queue, event)
-    :catch_up => remove_event(edit @catch_up_queue, event) + remove_event(edit @live_queue, event)
+    :live => @live_queue.remove(event) + @catch_up_queue.remove(event)
+    :catch_up => @catch_up_queue.remove(event) + @live_queue.remove(event)
   }
 
   senders.map(consumer => Message.verdict(consumer, event, :done))
-}
-
-// Returns who had asked for it.
-fn remove_event(edit queue: List<Request>, event: Event) -> List<Consumer> {
-  senders = queue.filter(request => request.event == event).map(request => request.consumer)
-  queue.retain(request => request.event != event)
-  senders
 }
 
 // The share is saved with the orders, or frequent crashes could starve catch-up work.
 pub fn Store.crash(edit self) {
   claim identical(@orders, old @orders)
 
-  @live_queue.clear()
-  @catch_up_queue.clear()
+  @live_queue = RequestQueue.new()
+  @catch_up_queue = RequestQueue.new()
 }

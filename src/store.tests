@@ -74,3 +74,62 @@ test "a worker's request gets its turn, though another worker and the live lane 
   serve_catch_up_request(edit store, 2, flood)
   expect store.orders.effects.last() == first_of(2)
 }
+
+// There are few events and workers, so that requests often meet.
+type Few = Int where 0 <= it <= 3
+type Call = turn | crash | submit(worker: Few?, order: Few, earlier_events: Few)
+
+test "the store does what one plain list of its requests would" (
+  percent: SharePercent,
+  calls: List<Call>,
+) {
+  var store = Store.new(percent), share = Share.new(percent)
+  var requests = List<(Consumer, Event)>(), effects = List<Event>()
+  for call in calls + List.filled(16, Call.turn) {
+    oldest_live = requests.find_where(request => request.0 is :live)
+    oldest_catch_up = requests.find_where(request => request.0 is not :live)
+    expect store.live_waits() == (oldest_live is not none)
+    expect store.catch_up_waits() == (oldest_catch_up is not none)
+
+    match call {
+      :submit(worker, order, earlier_events) => {
+        consumer = if worker is some(lane) { Consumer.worker(lane) } else { Consumer.live }
+        event = Event { order, number: earlier_events + 1 }
+        is_next = effects.count(effect => effect.order == order) == earlier_events
+        expect (store.submit(consumer, event) is none) == is_next
+        if is_next { _ = requests.push_unique((consumer, event)) }
+      }
+      :turn => {
+        answers = store.take_turn()
+        side = share.pick(oldest_live is not none, oldest_catch_up is not none)
+        oldest = (if side == :live { oldest_live } else { oldest_catch_up }) else {
+          expect answers.is_empty()
+          continue
+        }
+
+        event = requests[oldest].1
+        answered = requests.filter(request => request.1 == event)
+        expect answers.size == answered.size
+        for (consumer, _) in answered { expect answers.has(:verdict(consumer, event, :done)) }
+        requests.retain(request => request.1 != event)
+        effects.push(event)
+      }
+      :crash => {
+        store.crash()
+        requests.clear()
+      }
+    }
+
+    expect store.orders.effects == effects and store.share == share
+  }
+}
+
+test "requests that were answered from the middle of their queue take no turn" {
+  var store = Store.new(99)
+  for order in 0..5 { _ = store.submit(:live, first_of(order)) }
+  for order in [3, 2] { _ = store.submit(:worker(0), first_of(order)) }
+  for _ in 0..5 { _ = store.take_turn() }
+
+  expect store.orders.effects.map(event => event.order) == [0, 3, 2, 1, 4]
+  expect not store.live_waits()
+}

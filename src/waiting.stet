@@ -22,48 +22,48 @@ pub spec fn Store.after(self, step: Step) -> Store {
 // A worker's request that's nth in the queue takes effect within n * 100 / share turns, whatever
 // else is submitted meanwhile.
 pub fn serve_catch_up_request(edit store: Store, at: Size, steps: [Step]) {
-  require at < store.catch_up_queue.size
+  require at < store.catch_up_queue.places.size
   claim if steps.count_of(:turn) * store.share.percent >= (at + 1) * 100 {
-    store.orders.effects.has((old store.catch_up_queue)[at].event)
+    store.orders.effects.has((old store.catch_up_queue.places)[at])
   }
 
-  spec event = store.catch_up_queue[at].event
+  spec event = store.catch_up_queue.places[at]
   spec percent = store.share.percent
   spec var ahead: Int = at
   for taken, step in steps {
     // Each turn either moves the request up or adds to the credit, and so brings it nearer.
     invariant store.share.percent == percent
     invariant store.orders.effects.has(event)
-      or (0 <= ahead < store.catch_up_queue.size
-        and store.catch_up_queue[ahead].event == event
+      or (0 <= ahead < store.catch_up_queue.places.size
+        and store.catch_up_queue.places[ahead] == event
         and ahead * 100 - store.share.credit <= at * 100 - steps[..taken].count_of(:turn) * percent)
 
-    spec size_before = store.catch_up_queue.size
+    spec size_before = store.catch_up_queue.places.size
     take_step(edit store, step)
-    spec ahead -= max(size_before - store.catch_up_queue.size, 0)
+    spec ahead -= max(size_before - store.catch_up_queue.places.size, 0)
   }
 }
 
 // The same holds for the live lane, with the rest of the turns.
 pub fn serve_live_request(edit store: Store, at: Size, steps: [Step]) {
-  require at < store.live_queue.size
+  require at < store.live_queue.places.size
   claim if steps.count_of(:turn) * (100 - store.share.percent) >= (at + 1) * 100 {
-    store.orders.effects.has((old store.live_queue)[at].event)
+    store.orders.effects.has((old store.live_queue.places)[at])
   }
 
-  spec event = store.live_queue[at].event
+  spec event = store.live_queue.places[at]
   spec percent = store.share.percent
   spec var ahead: Int = at
   for taken, step in steps {
     invariant store.share.percent == percent
     invariant store.orders.effects.has(event)
-      or (0 <= ahead < store.live_queue.size
-        and store.live_queue[ahead].event == event
+      or (0 <= ahead < store.live_queue.places.size
+        and store.live_queue.places[ahead] == event
         and ahead * 100 + store.share.credit
           < (at + 1) * 100 - steps[..taken].count_of(:turn) * (100 - percent))
 
-    spec size_before = store.live_queue.size
+    spec size_before = store.live_queue.places.size
     take_step(edit store, step)
-    spec ahead -= max(size_before - store.live_queue.size, 0)
+    spec ahead -= max(size_before - store.live_queue.places.size, 0)
   }
 }
