@@ -1,4 +1,5 @@
 // How long events waited, from first reaching the log until they took effect.
+import bitset { BitSet }
 import ./events { Event, OrderId }
 import ./log { Position }
 import ./sale { Arrival }
@@ -11,12 +12,12 @@ pub data Delays { old_orders: Summary?, new_orders: Summary?, all_orders: Summar
 
 pub fn measure(arrivals: [Arrival], cut: Position, effect_times: Map<Event, Duration>) -> Delays {
   old_orders: Set<OrderId> = Set.of(arrivals[..cut].map(arrival => arrival.event.order))
-  var seen = Set<Event>(), old_delays = List<Duration>(), new_delays = List<Duration>()
+  var seen = BitSet.new(), old_delays = List<Duration>(), new_delays = List<Duration>()
   for arrival in arrivals {
-    if not seen.add(arrival.event) { continue }
-    effect_time = effect_times.get(arrival.event) else panic("a run applies every logged event")
+    effect = effect_times.position(arrival.event) else panic("a run applies every logged event")
+    if not seen.add(effect) { continue }
     edit delays = if old_orders.has(arrival.event.order) { old_delays } else { new_delays }
-    delays.push(effect_time - arrival.at)
+    delays.push(effect_times.value_at(effect) - arrival.at)
   }
 
   old_delays.sort_by_int(delay => delay.micros())
