@@ -708,3 +708,45 @@ test "an empty log held no entries" with scenarios {
     }
   })
 }
+
+// Returns what --retention adds to the end of the report.
+fn retention_lines(arguments: Str, retention: Str) -> Text {
+  dropping = run_command("{arguments} --retention {retention}")
+  expect dropping.exit_code == 0
+  dropping.stdout.strip_prefix(run_command(arguments).stdout) else panic("the report changed")
+}
+
+test "the report warns of entries that were kept past --retention" with scenarios {
+  arguments = "--rush 3m --rush-orders 2000 --calm 40m --calm-orders 1000 --gap 20s --crashes 2 "
+    + "--max-lag 45s --every 10m"
+  with_tool(() => {
+    expect retention_lines(arguments, "30s") == """
+      The log held at most 2,290 entries at once, of 12,237 in all.
+      It kept 5,142 entries past --retention, up to an age of 1m 10s. Dropping on time could lose events.
+
+      """
+  })
+}
+
+test "an entry that's kept through a crash counts, but a lull keeps none" with scenarios {
+  arguments = "--rush-orders 1 --calm-orders 0 --events 8 --gap 10h --every 12h"
+  with_tool(() => {
+    expect retention_lines(arguments, "10s") == """
+      The log held at most 1 entry at once, of 8 in all.
+      It kept 5 entries past --retention, up to an age of 28.6s. Dropping on time could lose events.
+
+      """
+  })
+}
+
+test "an entry that was exactly as old as the retention wasn't kept past it" with scenarios {
+  arguments =
+    "--rush 0s --rush-orders 1 --calm-orders 0 --events 1 --repeats 0 --crashes 0 --loss 50"
+  with_tool(() => {
+    size_line = "The log held at most 1 entry at once, of 1 in all.\n"
+    expect retention_lines(arguments, "2213084us") == size_line
+    expect retention_lines(arguments, "2213083us")
+      == size_line
+        + "It kept 1 entry past --retention, up to an age of 2.2s. Dropping on time could lose events.\n"
+  })
+}
