@@ -1,5 +1,7 @@
 import ./audit { check_finished, check_handed_out, check_safety }
 import ./messages { Message }
+import ./outcome { simulate_sale }
+import ./report
 import ./sale { Sale, Span, logged_by }
 import ./sweeper { LogSize }
 import ./window { Window }
@@ -549,6 +551,57 @@ test "the log holds exactly the entries that are young or still needed, through 
 
   check_finished(simulation.cluster)
   expect simulation.sweeper?.log_size == LogSize { most_held, entry_count: arrivals.size }
+}
+
+// Runs to the end, and returns how old each entry was when its consumer got past it.
+fn Simulation.watch_ages(edit self) -> List<Duration> {
+  var ages = List<Duration>(), needed = List.filled_by(@arrivals.size, at => Position(at))
+  while not @is_over() {
+    @step()
+    for position in needed {
+      if not would_be_read(@cluster, position) { ages.push(@now - @arrivals[position].at) }
+    }
+
+    needed.retain(position => would_be_read(@cluster, position))
+  }
+
+  ages
+}
+
+fn report_lines(arrivals: [Arrival], setup: Setup, rng: Rng) -> List<Text> {
+  outcome = simulate_sale(arrivals, none, setup, 1h, rng)
+  report.render(tiny_sale, outcome, outcome, :lag).lines().map(line => "{line}")
+}
+
+test "the report warns exactly when an entry was kept past the retention, through any faults" (
+  seed: Int,
+  loss_percent: Rough,
+  repeat_percent: Rough,
+  late_percent: Rough,
+  crashes: Rough,
+) {
+  set_time_limit(120s)
+  var rng = random.new(seed)
+  arrivals = Sale { ..tiny_sale, calm: each(10s, 3m) }.arrivals(edit rng)
+  faults = Faults { loss_percent, repeat_percent, late_percent, crashes }
+  setup = retention_setup(arrivals, faults, edit rng)
+  var simulation = Simulation.new(arrivals, setup, rng)
+  ages = simulation.watch_ages().sorted()
+
+  // Most of these are exactly some entry's age, or just short of it.
+  oldest = ages[ages.size - 1]
+  for age in [1s, ages[ages.size / 2], oldest - 1us, oldest] {
+    retention = Retention.of(age) else continue
+    kept_count = ages.count(other => other > retention)
+    lines = report_lines(arrivals, Setup { ..setup, retention }, rng)
+    expect lines[lines.size - 1].starts_with(
+      if kept_count == 0 {
+        "The log held at most "
+      } else {
+        "It kept {kept_count.with_noun("entry", "entries")} past --retention"
+      }
+    )
+  }
 }
 
 test "a run goes the same however soon the log drops entries, and it hands out none of those" (
