@@ -1,11 +1,7 @@
 # Notes
 
 ## Open questions
-1. **What should `--retention` do when a consumer is further behind than TIME?** The ticket drops
-   every entry at TIME. That would lose events that nobody has read, against rules 5 and 7, as in
-   the default sale with `--retention 1h`. So the log keeps such an entry until its consumer is past
-   it (rule 14), and the report's figure counts it. The report doesn't say that this happened, since
-   the ticket gives it just one more line. Should it, or should such a run be refused?
+None.
 
 ## Rules that must always hold
 1. Each of an order's events takes effect once, and in sequence, whichever lanes carry it and
@@ -28,6 +24,7 @@
 13. Once the log has dropped an entry, it never hands that entry to anyone.
 14. No entry is dropped while a consumer has yet to read it, or would read it again after a crash.
 15. Every turn of the store makes an event take effect.
+16. The report warns exactly when the log kept an entry past `--retention`.
 
 ## Other rules
 - An order is old if its first event is before the cut, and all of its events then count as old,
@@ -81,8 +78,11 @@
   late request for a dropped entry is still answered, with a batch that stops short of it.
 - The most entries that the log held is counted as each one arrives, after dropping any that reach
   their age at that same moment.
-- The timeline, the turns, the fault counts and the log's size describe the run with the split. The
-  run with one lane keeps no rows, so it's never refused for how long it lasts.
+- An entry was kept past `--retention` if it was older than that when its consumer got past it. One
+  that was exactly that old wasn't. The warning counts them, with repeats, and gives the greatest of
+  their ages at that moment. A cut doesn't count as getting past an entry.
+- The timeline, the turns, the fault counts, the log's size and that warning describe the run with
+  the split. The run with one lane keeps no rows, so it's never refused for how long it lasts.
 - A timeline that's too long is refused when the run reaches the row that's one too many. The
   refusal names `--max-lag` only if that was given.
 - The timeline has a row at each interval, two at each cut, and one when a lane closes. The live lag

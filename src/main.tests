@@ -541,17 +541,17 @@ test "--help lists --retention" with scenarios {
   })
 }
 
-test "a retention shorter than the lag loses no event, and adds only its line" with scenarios {
+test "a retention shorter than the lag loses no event, and adds only its lines" with scenarios {
   arguments = each(
     "{small_sale} --crashes 100",
     "{small_sale} --cut 5000",
     "--rush 9s --rush-orders 900 --calm-orders 0 --gap 9s --max-lag 5s",
   )
   with_tool(() => {
-    dropping = run_command("{arguments} --retention 1s")
-    added = dropping.stdout.strip_prefix(run_command(arguments).stdout) else panic("it changed")
-    expect dropping.exit_code == 0 and added.lines().size == 1
-    expect added.starts_with("The log held at most ")
+    added = retention_lines(arguments, "1s")
+    expect added.lines() is [log_size, warning]
+      and log_size.starts_with("The log held at most ")
+      and warning.starts_with("It kept ")
   })
 }
 

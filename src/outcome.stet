@@ -6,7 +6,7 @@ import ./log { Position }
 import ./sale { Arrival, are_oldest_first, arrive_in_sequence }
 import ./share { Share }
 import ./simulation { FaultCounts, Setup, Simulation }
-import ./sweeper { LogSize }
+import ./sweeper { LogSize, Overdue }
 import ./timeline { Cut, Interval, Snapshot, Timeline }
 
 pub data Outcome {
@@ -18,6 +18,7 @@ pub data Outcome {
   share: Share,
   fault_counts: FaultCounts,
   log_size: LogSize? = none,  // Only a run with a retention has one.
+  overdue: Overdue = Overdue {},
 }
 
 // `cut` divides old orders from new ones, even in a run that doesn't split. If it's none, the run's
@@ -56,5 +57,6 @@ pub fn simulate_sale(
     share: cluster.store.share,
     fault_counts: simulation.fault_counts,
     log_size: simulation.sweeper?.log_size,
+    overdue: simulation.sweeper?.overdue else Overdue {},
   }
 }

@@ -3,7 +3,7 @@ import unicode
 import ./delays { Summary }
 import ./outcome { Outcome }
 import ./sale { Sale }
-import ./sweeper { LogSize }
+import ./sweeper { LogSize, Overdue }
 import ./timeline { Cut, Snapshot }
 
 const bar_width = 30
@@ -17,7 +17,11 @@ pub fn render(sale: Sale, split: Outcome, single: Outcome, trigger: Trigger) -> 
   if trigger is :lag and not split.cuts.is_empty() { sections.push(cut_table(split.cuts)) }
   sections.push(timeline_table(split.snapshots))
   sections.push(delay_table(split, single, trigger))
-  sections.push(describe_faults(split) + (split.log_size.map(describe_log_size) else ""))
+  sections.push(
+    describe_faults(split)
+      + (split.log_size.map(describe_log_size) else "")
+      + warn_of_overdue(split.overdue)
+  )
   sections.join("\n")
 }
 
@@ -138,6 +142,13 @@ fn describe_faults(split: Outcome) -> Text {
 fn describe_log_size(size: LogSize) -> Text {
   "The log held at most {size.most_held.with_noun("entry", "entries")} at once, "
     + "of {size.entry_count.with_commas()} in all.\n"
+}
+
+fn warn_of_overdue(overdue: Overdue) -> Text {
+  if overdue.entry_count == 0 { return "" }
+
+  "It kept {overdue.entry_count.with_noun("entry", "entries")} past --retention, "
+    + "up to an age of {short_duration(overdue.greatest_age)}. Dropping on time could lose events.\n"
 }
 
 expect clock_time(26h + 5m + 9.9s) == "26:05:09"

@@ -123,3 +123,13 @@ test "the log's size is the last line, from the run with the split" {
     == render(sample_sale, split_run(), single_run(), trigger)
       + "The log held at most 2,345 entries at once, of 5,067 in all.\n"
 }
+
+test "a warning follows the log's size, from the run with the split" {
+  sized = Outcome { ..split_run(), log_size: LogSize { most_held: 2345, entry_count: 5067 } }
+  split = Outcome { ..sized, overdue: Overdue { entry_count: 1789, greatest_age: 41m + 3s } }
+  single = Outcome { ..single_run(), overdue: Overdue { entry_count: 3456, greatest_age: 5h } }
+  expect render(sample_sale, split, single, :plan)
+    == render(sample_sale, sized, single, :plan)
+      + "It kept 1,789 entries past --retention, up to an age of 41m 03s. "
+      + "Dropping on time could lose events.\n"
+}

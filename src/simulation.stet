@@ -266,7 +266,7 @@ fn Simulation.deliver(edit self, id: MessageId) {
 
   // Only a message gets a worker past an entry.
   if edit @sweeper is some(sweeper) and recipient is :consumer(:worker(lane)) {
-    sweeper.sweep_lane(edit @cluster, lane)
+    sweeper.sweep_lane(edit @cluster, @arrivals, @now, lane)
   }
 }
 

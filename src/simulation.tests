@@ -1,9 +1,9 @@
 import ./audit { check_finished, check_handed_out, check_safety }
 import ./messages { Message }
-import ./outcome { simulate_sale }
+import ./outcome { Outcome, simulate_sale }
 import ./report
 import ./sale { Sale, Span, logged_by }
-import ./sweeper { LogSize }
+import ./sweeper { LogSize, Overdue }
 import ./window { Window }
 
 const tiny_sale = Sale {
@@ -568,8 +568,7 @@ fn Simulation.watch_ages(edit self) -> List<Duration> {
   ages
 }
 
-fn report_lines(arrivals: [Arrival], setup: Setup, rng: Rng) -> List<Text> {
-  outcome = simulate_sale(arrivals, none, setup, 1h, rng)
+fn report_lines(outcome: Outcome) -> List<Text> {
   report.render(tiny_sale, outcome, outcome, :lag).lines().map(line => "{line}")
 }
 
@@ -593,7 +592,11 @@ test "the report warns exactly when an entry was kept past the retention, throug
   for age in [1s, ages[ages.size / 2], oldest - 1us, oldest] {
     retention = Retention.of(age) else continue
     kept_count = ages.count(other => other > retention)
-    lines = report_lines(arrivals, Setup { ..setup, retention }, rng)
+    outcome = simulate_sale(arrivals, none, Setup { ..setup, retention }, 1h, rng)
+    expect outcome.overdue.entry_count == kept_count
+    if kept_count > 0 { expect outcome.overdue.greatest_age == oldest }
+
+    lines = report_lines(outcome)
     expect lines[lines.size - 1].starts_with(
       if kept_count == 0 {
         "The log held at most "

@@ -27,7 +27,7 @@ expect_held 652,835 --every 1h --retention 8760h
 
 # The consumers fall further behind than these, so the log keeps what they still need.
 expect_kept 242,128 302,717 "2h 24m" --every 1h --retention 1h
-expect_held 233,046 --every 1h --retention 1s
+expect_kept 233,046 557,679 "2h 24m" --every 1h --retention 1s
 
 "$PROGRAM" --max-lag 5m > plain
-expect_held 72,955 --max-lag 5m --retention 1s
+expect_kept 72,955 549,129 "34m 25s" --max-lag 5m --retention 1s
