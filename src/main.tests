@@ -750,3 +750,27 @@ test "an entry that was exactly as old as the retention wasn't kept past it" wit
         + "It kept 1 entry past --retention, up to an age of 2.2s. Dropping on time could lose events.\n"
   })
 }
+
+test "a lag that reached the limit only while the live lane was down isn't denied" with scenarios {
+  arguments = "--seed 436203 --rush 0s --rush-orders 1 --calm-orders 0 --events 1 --loss 0 "
+    + "--late 70 --repeats 100 --crashes 1"
+  options = each("--every 1s", "--every 1m")
+  with_tool(() => {
+    // The lag climbs past 19s, and nothing else in the report depends on the limit.
+    under_limit = run_command("{arguments} {options} --max-lag 20s").stdout
+    expect under_limit.lines()[1]
+      == "The live lag never reached --max-lag, so the log wasn't split."
+    expect run_command("{arguments} {options} --max-lag 3s") == CommandResult {
+      stdout: under_limit.replace(
+        "never reached --max-lag",
+        "reached --max-lag only while the live lane was down",
+      ),
+    }
+
+    expect retention_lines("{arguments} --max-lag 3s", "5s") == """
+      The log held at most 2 entries at once, of 2 in all.
+      It kept 2 entries past --retention, up to an age of 19.4s. Dropping on time could lose events.
+
+      """
+  })
+}
