@@ -669,3 +669,67 @@ test "the log drops entries while it's down, but not one that it has yet to hand
   check_finished(simulation.cluster)
   expect simulation.cluster.dropped.list() == [0, 1]
 }
+
+// Runs to the end, and returns the greatest lag at any tenth of a second when it's looked at.
+fn Simulation.watch_lag(edit self) -> Duration {
+  var greatest = 0s
+  while not @is_over() {
+    is_tick = @agenda.peek()?.action == :tick
+    @step()
+    if is_tick {
+      greatest = max(greatest, plain_lag(@cluster.live.window, @arrivals, @now))
+    }
+  }
+
+  greatest
+}
+
+// Tries a limit of exactly the greatest lag that the sale has with no cuts, and one just over it.
+// Returns whether the first was reached with no cut.
+fn check_lag_sentence(arrivals: [Arrival], faults: Faults, rng: Rng) -> Bool {
+  var uncut = Simulation.new(arrivals, Setup { capacity: 10, share: 50, faults, plan: none }, rng)
+  greatest = MaxLag.of(uncut.watch_lag()) else return false
+
+  under = simulate_sale(arrivals, none, lag_setup(greatest + 1us, 1, faults), 1h, rng)
+  expect report_lines(under)[1] == "The live lag never reached --max-lag, so the log wasn't split."
+
+  reached = simulate_sale(arrivals, none, lag_setup(greatest, 1, faults), 1h, rng)
+  opening = if reached.cuts.is_empty() {
+    "The live lag reached --max-lag only while the live lane was down, so the log wasn't split."
+  } else {
+    "The live lane made "
+  }
+
+  expect report_lines(reached)[1].starts_with(opening)
+  reached.cuts.is_empty()
+}
+
+test "the report says that the lag never reached its limit exactly when that's so" (
+  seed: Int,
+  loss_percent: Rough,
+  repeat_percent: Rough,
+  late_percent: Rough,
+  crashes: Rough,
+) {
+  set_time_limit(120s)
+  var rng = random.new(seed)
+  arrivals = Sale { ..tiny_sale, calm: each(10s, 10m) }.arrivals(edit rng)
+  _ = check_lag_sentence(
+    arrivals,
+    Faults { loss_percent, repeat_percent, late_percent, crashes },
+    rng,
+  )
+}
+
+// Even with these faults, only about one run in 10,000 reaches its limit and makes no cut.
+test "the report is right about the lag when late messages find the live lane just back" {
+  set_time_limit(120s)
+  arrivals = orders_at_once(1)
+  faults = Faults { late_percent: 85, repeat_percent: 100, crashes: 1 }
+  var uncut_count = 0
+  for seed in 0..8000 {
+    if check_lag_sentence(arrivals, faults, random.new(seed)) { uncut_count += 1 }
+  }
+
+  expect uncut_count > 0
+}
