@@ -25,6 +25,8 @@ None.
 14. No entry is dropped while a consumer has yet to read it, or would read it again after a crash.
 15. Every turn of the store makes an event take effect.
 16. The report warns exactly when the log kept an entry past `--retention`.
+17. The report says that the lag never reached `--max-lag` only if it was under the limit whenever
+    it was looked at.
 
 ## Other rules
 - An order is old if its first event is before the cut, and all of its events then count as old,
@@ -40,6 +42,9 @@ None.
 - With `--max-lag`, the live lag is looked at each tenth of a second. If it's at least the limit and
   the live lane is up, the log is cut after its newest entry. Until its second cut, a run goes
   exactly as with `--split-at` at the first cut's time.
+- The lag is looked at even while the live lane is down. If it was at the limit only then, there's
+  no cut, and the report's second line says why. `--every` has no bearing on that line, so a row
+  that falls between two looks may show up to a tenth of a second more than was seen.
 - `--max-lag` is refused with `--split-at` or `--cut`, even at their defaults, and before the sale's
   size is looked at.
 - A cut skips every position from the live lane's oldest unsettled entry, even those that it had

@@ -14,6 +14,7 @@ pub data Outcome {
   dividing_cut: Position,  // Orders that began before it were counted as old.
   snapshots: List<Snapshot>,
   cuts: List<Cut>,
+  has_reached_max_lag: Bool = false,
   effect_count: Size,
   share: Share,
   fault_counts: FaultCounts,
@@ -53,6 +54,7 @@ pub fn simulate_sale(
     dividing_cut,
     snapshots: timeline?.snapshots else [],
     cuts: timeline?.cuts else [],
+    has_reached_max_lag: simulation.has_reached_max_lag,
     effect_count: cluster.store.orders.effects.size,
     share: cluster.store.share,
     fault_counts: simulation.fault_counts,

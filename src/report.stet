@@ -46,6 +46,9 @@ fn describe_sale(sale: Sale, split: Outcome, trigger: Trigger) -> Text {
   backlog = split.cuts.first()?.backlog
     else return opening + match trigger {
       :plan => "Nothing before the cut was waiting, so the log wasn't split.\n"
+      :lag if split.has_reached_max_lag =>
+        "The live lag reached --max-lag only while the live lane was down, "
+          + "so the log wasn't split.\n"
       :lag => "The live lag never reached --max-lag, so the log wasn't split.\n"
     }
 

@@ -70,6 +70,7 @@ pub type Simulation {
   pub readonly now: Duration = 0s,
   pub readonly fault_counts: FaultCounts = FaultCounts {},
   pub readonly sweeper: Sweeper?,
+  pub readonly has_reached_max_lag: Bool = false,  // At any tick, even with the live lane down.
   arrivals: [Arrival],
   setup: Setup,
   rng: Rng,
@@ -238,10 +239,9 @@ fn Simulation.tick(edit self) {
     @pending_plan = none
   }
 
-  if @setup.lag_rule is some(rule)
-      and live_lag(@cluster, @arrivals, @now) >= rule.max_lag
-      and @is_up(:consumer(:live)) {
-    @cluster.split(@cluster.log.size, rule.lane_count)
+  if @setup.lag_rule is some(rule) and live_lag(@cluster, @arrivals, @now) >= rule.max_lag {
+    @has_reached_max_lag = true
+    if @is_up(:consumer(:live)) { @cluster.split(@cluster.log.size, rule.lane_count) }
   }
 
   for consumer in @running_consumers() {
