@@ -11,7 +11,7 @@ pub type RequestQueue {
   // An event that's removed from the middle keeps its place until that reaches the front.
   pub readonly places: Deque<Event> = Deque(),
 }
-  claim every event, _ in @senders { @places.has(event) }
+  claim every event, senders in @senders { @places.has(event) and not senders.is_empty() }
   claim if @places.first() is some(event) { @senders.has(event) }
 
 pub fn RequestQueue.new() -> RequestQueue { RequestQueue {} }
@@ -29,8 +29,23 @@ pub fn RequestQueue.add(edit self, consumer: Consumer, event: Event) {
   _ = senders.push_unique(consumer)
 }
 
+// This is the earlier queue with nobody waiting for the event, and less some unused places at its
+// front.
+pub spec fn RequestQueue.is_without(self, earlier: RequestQueue, event: Event) -> Bool {
+  gone = earlier.places.size - @places.size
+  gone >= 0
+    and (every at in 0..gone { not @senders.has(earlier.places[at]) })
+    and (every at, other in @places { other == earlier.places[gone + at] })
+    and every other: Event {
+      @senders.get(other) == if other == event { none } else { earlier.senders.get(other) }
+    }
+}
+
 // Removes every request for the event, and returns their senders.
 pub fn RequestQueue.remove(edit self, event: Event) -> List<Consumer> {
+  claim result == ((old @senders).get(event) else [])
+  claim @is_without(old self, event)
+
   senders = @senders.swap_remove(event) else return []
   while @places.first() is some(first) and not @senders.has(first) { @places.pop_front() }
   senders

@@ -6,7 +6,7 @@ part waiting
 
 import ./events { Event }
 import ./messages { Consumer, Message }
-import ./orders { Orders }
+import ./orders { Orders, is_predecessor_done }
 import ./request_queue { RequestQueue }
 import ./share { Share, SharePercent }
 
@@ -26,16 +26,28 @@ pub type Store {
   }
 
   // A turn is never spent on refusing a request, or on an event that has taken effect.
-  claim holds_only_ready(@live_queue, @orders) and holds_only_ready(@catch_up_queue, @orders)
+  claim holds_only_ready(@live_queue, @orders.effects)
+  claim holds_only_ready(@catch_up_queue, @orders.effects)
 
   // Only a turn moves the share's counts, and nothing changes its percentage.
   claim every method except [take_turn] { @share == old @share }
   claim every method { @share.percent == old @share.percent }
 
 // A place is kept only for an event that's next in its order, or else has taken effect.
-spec fn holds_only_ready(queue: RequestQueue, orders: Orders) -> Bool {
-  (every event, _ in queue.senders { orders.status(event) is :ready })
-    and every event in queue.places { queue.senders.has(event) or orders.effects.has(event) }
+spec fn holds_only_ready(queue: RequestQueue, effects: [Event]) -> Bool {
+  (every event, _ in queue.senders {
+    is_predecessor_done(effects, event) and not effects.has(event)
+  }) and every event in queue.places { queue.senders.has(event) or effects.has(event) }
+}
+
+proof fn effect_keeps_ready(
+  before: RequestQueue,
+  after: RequestQueue,
+  effects: [Event],
+  event: Event,
+) {
+  require holds_only_ready(before, effects), after.is_without(before, event)
+  claim holds_only_ready(after, effects + [event])
 }
 
 pub fn Store.new(percent: SharePercent) -> Store { Store { share: Share.new(percent) } }
@@ -78,6 +90,22 @@ pub fn Store.submit(edit self, consumer: Consumer, event: Event) -> Message? {
   none
 }
 
+spec fn is_served(
+  before: RequestQueue,
+  after: RequestQueue,
+  orders: Orders,
+  answers: [Message],
+) -> Bool {
+  every event, senders in before.senders {
+    if orders.effects.has(event) {
+      not after.senders.has(event)
+        and every sender in senders { answers.has(:verdict(sender, event, :done)) }
+    } else {
+      after.senders.get(event) == senders
+    }
+  }
+}
+
 // Applies one waiting event, and answers every request for it, starting with the one whose turn it
 // was.
 pub fn Store.take_turn(edit self) -> List<Message> {
@@ -100,15 +128,39 @@ pub fn Store.take_turn(edit self) -> List<Message> {
         0
       }
 
+  // A request leaves its queue just when its event takes effect, and then its sender is told.
+  claim is_served(old @live_queue, @live_queue, @orders, result)
+  claim is_served(old @catch_up_queue, @catch_up_queue, @orders, result)
+
+  // It makes up no event and no request.
+  claim every event, senders in @catch_up_queue.senders {
+    (old @catch_up_queue).senders.get(event) == senders
+  }
+
+  claim every events: List<Event> {
+    if (old self).holds_only(events) { @holds_only(events) }
+  }
+
+  // The queue whose turn it was moves up.
+  claim if result.first() is some(:verdict(consumer, _, _)) {
+    if consumer is :live {
+      @live_queue.places.size < old @live_queue.places.size
+    } else {
+      @catch_up_queue.places.size < old @catch_up_queue.places.size
+    }
+  }
+
   side = @share.pick(@live_waits(), @catch_up_waits()) else return []
   event = if side is :live { @live_queue.places[0] } else { @catch_up_queue.places[0] }
   @orders.apply(event)
+  prove @orders.effects == old @orders.effects + [event]
 
-  senders = match side {
-    :live => @live_queue.remove(event) + @catch_up_queue.remove(event)
-    :catch_up => @catch_up_queue.remove(event) + @live_queue.remove(event)
-  }
+  live_senders = @live_queue.remove(event)
+  workers = @catch_up_queue.remove(event)
+  proof effect_keeps_ready(old @live_queue, @live_queue, old @orders.effects, event)
+  proof effect_keeps_ready(old @catch_up_queue, @catch_up_queue, old @orders.effects, event)
 
+  senders = if side is :live { live_senders + workers } else { workers + live_senders }
   senders.map(consumer => Message.verdict(consumer, event, :done))
 }
 

@@ -5,7 +5,32 @@ part of store
 // What may happen at a store that doesn't crash.
 pub type Step = turn | submit(Consumer, Event)
 
+// Each event in the earlier queue has taken effect, or has moved up as far as the queue has shrunk.
+spec fn keeps_order(before: RequestQueue, after: RequestQueue, effects: [Event]) -> Bool {
+  gone = max(before.places.size - after.places.size, 0)
+  every at, event in before.places {
+    if at < gone { effects.has(event) } else { after.places.get(at - gone) == event }
+  }
+}
+
 fn take_step(edit store: Store, step: Step) {
+  claim keeps_order(old store.live_queue, store.live_queue, store.orders.effects)
+  claim keeps_order(old store.catch_up_queue, store.catch_up_queue, store.orders.effects)
+
+  // In a turn, each side that's waiting either moves up or comes nearer to doing so.
+  claim store.share.percent == old store.share.percent
+  claim if step is not :turn { store.share == old store.share }
+  claim if step is :turn and (old store).catch_up_waits() {
+    moved = old store.catch_up_queue.places.size - store.catch_up_queue.places.size
+    moved >= 0 and moved * 100 + store.share.credit - old store.share.credit >= store.share.percent
+  }
+
+  claim if step is :turn and (old store).live_waits() {
+    moved = old store.live_queue.places.size - store.live_queue.places.size
+    moved >= 0
+      and moved * 100 - store.share.credit + old store.share.credit >= 100 - store.share.percent
+  }
+
   match step {
     :turn => _ = store.take_turn()
     :submit(consumer, event) => _ = store.submit(consumer, event)
