@@ -46,8 +46,8 @@ new orders, beside those of the same sale with no split.
 
 The report counts a crash only if its node was up, so it may count fewer than `--crashes`.
 
-The default sale takes under two seconds. Every retry is simulated, so `--loss 95` takes two
-minutes, and `--capacity 1 --workers 100` four. A wrong option exits with 2.
+The default sale takes under two seconds. Every retry is simulated, so `--loss 95` or
+`--capacity 1 --workers 100` takes about two minutes. A wrong option exits with 2.
 
 ## Cutting whenever the live lane falls behind
 
@@ -97,6 +97,9 @@ ones. The limit is from 1s to 8760h, and can't be given with `--split-at` or `--
 An order is old if it began before the last cut, so those groups differ from run to run. Compare
 runs by the rows for all orders.
 
+A live lane that's down can't cut. If the lag reached the limit only then, the log isn't split, and
+the report's second line says why.
+
 **What a short limit costs.** For the default sale:
 
 | `--max-lag` | Cuts | Entries skipped | All orders' median delay | Worst |
@@ -104,8 +107,8 @@ runs by the rows for all orders.
 | 30m | 2 | 219,930 | 7m 56s | 1h 02m |
 | 5m | 13 | 229,453 | 2m 05s | 34m 26s |
 | 1m | 69 | 237,478 | 20.8s | 29m 38s |
-| 10s | 434 | 244,109 | 4.2s | 31m 07s |
-| 1s | 17,072 | 453,088 | 1.3s | 59m 48s |
+| 10s | 430 | 242,387 | 4.2s | 29m 49s |
+| 1s | 16,976 | 451,564 | 1.3s | 59m 03s |
 
 - The limit bounds the live lane's lag, and not an order's delay. A skipped event waits behind all
   of its lane's earlier work, and so do its order's later events.
@@ -119,7 +122,7 @@ runs by the rows for all orders.
 ## Dropping old entries
 
 With `--retention`, from 1s to 8760h, the log drops each entry when it has been there that long. The
-report then ends with how much room the log needed, counting repeats, and is otherwise the same.
+report then adds how much room the log needed, counting repeats. The run is otherwise the same.
 
     tmp/main --retention 5h
 
@@ -129,14 +132,23 @@ report then ends with how much room the log needed, counting repeats, and is oth
 
 **The log keeps an entry for longer if a consumer still needs it,** since dropping it could lose an
 event. It goes as soon as that consumer's saved checkpoint is past it. So a shorter retention saves
-room only down to what the consumers have yet to get through. For the default sale:
+room only down to what the consumers have yet to get through. If any entry was kept past its time,
+the report ends with a warning:
 
-| `--retention` | Most entries held | With `--max-lag 5m` |
-|-:|-:|-:|
-| 5h | 495,556 | 495,556 |
-| 1h | 242,128 | 242,128 |
-| 10m | 233,046 | 82,297 |
-| 1s | 233,046 | 72,955 |
+    tmp/main --retention 1h
+
+    ...
+    The log held at most 242,128 entries at once, of 652,835 in all.
+    It kept 302,717 entries past --retention, up to an age of 2h 24m. Dropping on time could lose events.
+
+For the default sale:
+
+| `--retention` | Most entries held | Kept past it | Most held with `--max-lag 5m` | Kept past it |
+|-:|-:|-:|-:|-:|
+| 5h | 495,556 | 0 | 495,556 | 0 |
+| 1h | 242,128 | 302,717 | 242,128 | 0 |
+| 10m | 233,046 | 373,142 | 82,297 | 172,788 |
+| 1s | 233,046 | 557,679 | 72,955 | 549,129 |
 
 It's the simulated log that shrinks. The command takes as much memory as ever.
 
@@ -149,16 +161,16 @@ A run that's past a limit is refused with one line on standard error, and exits 
 - The timeline has at most **1,000,000 rows**, counting those at each cut and where a lane closes.
   If a run needs more, make `--every` or `--max-lag` longer.
 
-The largest sale takes one to three minutes and 3 to 6 GB, depending on its shape. These were
+The largest sale takes one to three minutes and 2 to 6 GB, depending on its shape. These were
 measured with the other options at their defaults:
 
 | 20,000,000 events as | Time | Memory |
 |-|-:|-:|
-| 200,000 orders of 100 events | 70 s | 3.0 GB |
-| 5,000,000 orders of 4 events | 90 s | 3.8 GB |
-| 20,000,000 orders of 1 event | 60 s | 4.5 GB |
-| The same, with `--repeats 100 --split-at 8h` | 150 s | 5.9 GB |
-| The same, with `--max-lag 1s` instead | 65 s | 5.0 GB |
+| 200,000 orders of 100 events | 70 s | 2.4 GB |
+| 5,000,000 orders of 4 events | 75 s | 3.1 GB |
+| 20,000,000 orders of 1 event | 60 s | 3.8 GB |
+| The same, with `--repeats 100 --split-at 8h` | 165 s | 5.3 GB |
+| The same, with `--max-lag 1s` instead | 70 s | 4.3 GB |
 
 The limits don't bound the time: retries add to it, and an event that follows a lull takes about ten
 times as long to simulate. The longest timeline takes under a second and 0.4 GB.
@@ -201,7 +213,8 @@ dropping its entries [need none](#where-the-proofs-stop).
 - The [log](src/log.stet) hands out events in batches. With `--retention`, a
   [sweeper](src/sweeper.stet) has it drop old entries.
 - The [order store](src/store.stet) applies one event in each turn, and only an order's next. When
-  live and catch-up work both want a turn, the [share](src/share.stet) decides.
+  live and catch-up work both want a turn, the [share](src/share.stet) decides. After a cut, both
+  may have [queued](src/request_queue.stet) the same event, and one turn answers them both.
 - The [live lane](src/live.stet) asks the store whether an event's predecessor is done. If so it
   handles the event, and if not it parks it in its own saved list for that order's lane. So it
   never waits for a worker, even one that's down.
@@ -237,12 +250,16 @@ and its *checkpoint* is its saved place in its work.
   ([dropping.stet](src/dropping.stet)). A dropped entry's event has taken effect, or is parked.
 - An entry that was dropped stays so, and the log never puts it in another batch. A batch that was
   already on its way may still arrive.
-- A turn of the store always goes to a queued request, if there is one. Over any stretch of the
-  turns for which both the live lane and catch-up work have a request queued, each side gets its
-  share to within one turn. That can be [less of the store](#when-the-share-decides) than it sounds.
+- A turn of the store makes an event take effect, if any request is queued. Every request for that
+  event leaves its queue in the same turn, with the answer that it's done, and the others stay. So
+  no side ever wants a turn for an event that has taken effect.
+- Over any stretch of the turns for which both the live lane and catch-up work have a request
+  queued, each side gets its share to within one turn. That can be
+  [less of the store](#when-the-share-decides) than it sounds.
 - No request is passed over ([waiting.stet](src/waiting.stet)). The store queues any submitted event
   that's next in its order. One that's nth in its side's queue takes effect within 100n/p turns,
-  rounded up, where p is that side's percentage, unless the store crashes first.
+  rounded up, where p is that side's percentage, unless the store crashes first. Here n counts
+  any places ahead of it whose requests have already been answered.
 - A request joins its own side's queue. Only requests, turns and its own crashes change the store.
 - When the store crashes, it loses its queues. When a consumer does, it forgets the events that it
   had in hand and goes back to its checkpoint.
@@ -293,6 +310,13 @@ And of the command itself:
 - **That `--retention` drops each entry as soon as it may,** even in a lull or while the log is
   down, and changes nothing else in a run. The entries that are held, and the most at once, are
   compared with a plain observer's.
+- **That the report warns exactly when an entry was kept past `--retention`,** with their number and
+  greatest age, and says that the lag never reached `--max-lag` exactly when no look found it there.
+  Both are compared with a plain observer's.
+- **That the store takes a turn only when a request is queued,** and that each side's are served
+  oldest first.
+- **That a run's time grows in proportion to its sale,** even on a swamped store with a short
+  `--max-lag`. A [script](test/scaling.sh) times nine kinds of sale at two sizes.
 - **That jumping the clock over a lull** keeps a long sale quick, and doesn't skew its delays.
 - **That new orders are quick,** and not merely unparked, in the default sale and a small one.
 - **That a share of turns is a share of effects,** given [enough workers](#when-the-share-decides).

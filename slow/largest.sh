@@ -1,5 +1,5 @@
 #!/bin/sh
-# Runs the largest sale that is allowed. It takes about a minute and over 4 GB, so the gate leaves
+# Runs the largest sale that is allowed. It takes about a minute and about 4 GB, so the gate leaves
 # it out. After `stet build`, run it as `PROGRAM=tmp/main slow/largest.sh`.
 set -eu
 
