@@ -747,7 +747,8 @@ test "an entry that was exactly as old as the retention wasn't kept past it" wit
     expect retention_lines(arguments, "2213084us") == size_line
     expect retention_lines(arguments, "2213083us")
       == size_line
-        + "It kept 1 entry past --retention, up to an age of 2.2s. Dropping on time could lose events.\n"
+        + "It kept 1 entry past --retention, up to an age of 2.2s. "
+        + "Dropping on time could lose events.\n"
   })
 }
 

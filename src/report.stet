@@ -151,7 +151,8 @@ fn warn_of_overdue(overdue: Overdue) -> Text {
   if overdue.entry_count == 0 { return "" }
 
   "It kept {overdue.entry_count.with_noun("entry", "entries")} past --retention, "
-    + "up to an age of {short_duration(overdue.greatest_age)}. Dropping on time could lose events.\n"
+    + "up to an age of {short_duration(overdue.greatest_age)}. "
+    + "Dropping on time could lose events.\n"
 }
 
 expect clock_time(26h + 5m + 9.9s) == "26:05:09"

@@ -29,8 +29,7 @@ pub fn RequestQueue.add(edit self, consumer: Consumer, event: Event) {
   _ = senders.push_unique(consumer)
 }
 
-// This is the earlier queue with nobody waiting for the event, and less some unused places at its
-// front.
+// This is the earlier queue without the event's requests. Unused places may have left its front.
 pub spec fn RequestQueue.is_without(self, earlier: RequestQueue, event: Event) -> Bool {
   gone = earlier.places.size - @places.size
   gone >= 0

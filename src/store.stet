@@ -90,6 +90,7 @@ pub fn Store.submit(edit self, consumer: Consumer, event: Event) -> Message? {
   none
 }
 
+// Each request has been answered and has left if its event has taken effect, and otherwise stays.
 spec fn is_served(
   before: RequestQueue,
   after: RequestQueue,

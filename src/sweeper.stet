@@ -49,7 +49,7 @@ pub fn Sweeper.sweep(edit self, edit cluster: Cluster, arrivals: [Arrival], time
     if cluster.drop(@next) {
       @dropped_count += 1
 
-      // An earlier entry came of age with nobody needing it, even if that was long ago in a lull.
+      // One that was passed before it came of age wasn't kept, even if a lull has made it older.
       if @next >= @live_checkpoint { @note_passed(time - arrivals[@next].at) }
     } else {
       backlog = cluster.live.backlogs.last() else panic("only a cut leaves an entry to a worker")
