@@ -775,3 +775,185 @@ test "a lag that reached the limit only while the live lane was down isn't denie
       """
   })
 }
+
+test "a cut short of the log's end leaves the live lane some lag" with scenarios {
+  arguments =
+    "{small_sale} --cut 5000 --workers 1 --share 90 --crashes 2 --every 5m " + "--retention 1m"
+  with_tool(() => {
+    expect run_command(arguments) == CommandResult {
+      stdout: """
+        2,100 orders: 8,400 events took effect, each once and in sequence.
+        The live lane skipped from position 1,908 to the cut at 5,000, and left that to 1 catch-up worker.
+        Catch-up work got 577 of the 642 turns that both sides wanted. Its share is 90%.
+
+           Time  live lag  lanes     backlog #  parked +
+        0:00:00      0.0s  live              0         0
+        0:02:00    1m 22s  live              0         0
+        0:02:00     43.0s  live + 1      3,028         0  ##############################
+        0:05:00      1.1s  live + 1          0     1,137  ++++++++++++
+        0:05:55      0.1s  live              0         0
+        0:10:00      0.1s  live              0         0
+
+        Delays                events  median     99%   worst
+        New orders, split      2,352    0.4s  1m 30s  1m 31s
+        New orders, one lane   2,352  1m 35s  4m 48s  4m 51s
+        Old orders, split      6,048  2m 31s  4m 04s  4m 05s
+        Old orders, one lane   6,048  2m 32s  4m 48s  4m 51s
+
+        Faults: 2 crashes, and 381 lost, 761 repeated and 418 late messages.
+        The log held at most 4,417 entries at once, of 8,560 in all.
+        It kept 4,200 entries past --retention, up to an age of 3m 42s. Dropping on time could lose events.
+
+        """,
+    }
+  })
+}
+
+test "a cut that the live lane has passed still divides old orders from new" with scenarios {
+  arguments = "{small_sale} --cut 1000 --crashes 0 --every 5m"
+  with_tool(() => {
+    expect run_command(arguments) == CommandResult {
+      stdout: """
+        2,100 orders: 8,400 events took effect, each once and in sequence.
+        Nothing before the cut was waiting, so the log wasn't split.
+
+           Time  live lag  lanes  backlog #  parked +
+        0:00:00      0.0s  live           0         0
+        0:05:00    3m 47s  live           0         0
+        0:10:00      0.1s  live           0         0
+
+        Delays                events  median     99%   worst
+        New orders, split      5,992  2m 37s  4m 39s  4m 42s
+        New orders, one lane   5,992  2m 37s  4m 39s  4m 42s
+        Old orders, split      2,408   49.7s  4m 17s  4m 36s
+        Old orders, one lane   2,408   49.7s  4m 17s  4m 36s
+
+        Faults: 0 crashes, and 421 lost, 844 repeated and 450 late messages.
+
+        """,
+    }
+  })
+}
+
+test "a cut at the very start has its own rows" with scenarios {
+  arguments = "--rush 0s --rush-orders 10 --calm 1h --calm-orders 5 --events 1 --repeats 0 "
+    + "--split-at 0s --workers 2 --crashes 0"
+  with_tool(() => {
+    expect run_command(arguments) == CommandResult {
+      stdout: """
+        15 orders: 15 events took effect, each once and in sequence.
+        The live lane skipped from position 0 to the cut at 10, and left that to 2 catch-up workers.
+        Catch-up work got 0 of the 0 turns that both sides wanted. Its share is 50%.
+
+           Time  live lag  lanes     backlog #  parked +
+        0:00:00      0.0s  live              0         0
+        0:00:00      0.0s  live              0         0
+        0:00:00      0.0s  live + 2         10         0  ##############################
+        0:00:00      0.0s  live + 1          0         0
+        0:00:00      0.0s  live              0         0
+
+        Delays                events  median   99%  worst
+        New orders, split          5    0.2s  0.3s   0.3s
+        New orders, one lane       5    0.2s  0.3s   0.3s
+        Old orders, split         10    0.3s  0.4s   0.4s
+        Old orders, one lane      10    0.2s  0.4s   0.4s
+
+        Faults: 0 crashes, and 10 lost, 0 repeated and 11 late messages.
+
+        """,
+    }
+  })
+}
+
+test "a second cut adds to the work of lanes that are open" with scenarios {
+  arguments = "--rush 5s --rush-orders 12 --calm 1m --calm-orders 6 --events 2 --gap 3s "
+    + "--capacity 1 --workers 2 --share 60 --crashes 0 --max-lag 2s --every 1m"
+  with_tool(() => {
+    expect run_command(arguments) == CommandResult {
+      stdout: """
+        18 orders: 36 events took effect, each once and in sequence.
+        The live lane made 2 cuts, and left 16 entries to 2 catch-up workers.
+        Catch-up work got 9 of the 16 turns that both sides wanted. Its share is 60%.
+
+        Cut     time  from  to
+          1  0:00:03     3  10
+          2  0:00:05    10  19
+
+           Time  live lag  lanes     backlog #  parked +
+        0:00:00      0.0s  live              0         0
+        0:00:03      2.0s  live              0         0
+        0:00:03      0.0s  live + 2          7         0  ##############
+        0:00:05      2.0s  live + 2          4         2  ########++++
+        0:00:05      0.0s  live + 2         13         2  ##########################++++
+        0:00:21      0.0s  live + 1          0         2  ++++
+        0:00:24      0.0s  live              0         0
+        0:01:00      0.0s  live              0         0
+
+        Delays                events  median    99%  worst
+        New orders, split         12    0.3s   1.6s   1.6s
+        New orders, one lane      12    0.3s   2.6s   2.6s
+        Old orders, split         24    7.9s  18.7s  18.7s
+        Old orders, one lane      24    7.7s  16.2s  16.2s
+        All orders, split         36    2.9s  18.7s  18.7s
+        All orders, one lane      36    3.8s  16.2s  16.2s
+
+        Faults: 0 crashes, and 10 lost, 18 repeated and 12 late messages.
+
+        """,
+    }
+  })
+}
+
+test "a later cut reopens the lanes, and the log keeps what they need" with scenarios {
+  arguments = "--rush 5s --rush-orders 12 --calm 1m --calm-orders 6 --events 2 --gap 3s "
+    + "--capacity 1 --workers 2 --share 60 --crashes 1 --max-lag 4s --every 1m "
+    + "--retention 5s"
+  with_tool(() => {
+    expect run_command(arguments) == CommandResult {
+      stdout: """
+        18 orders: 36 events took effect, each once and in sequence.
+        The live lane made 3 cuts, and left 22 entries to 2 catch-up workers.
+        Catch-up work got 10 of the 17 turns that both sides wanted. Its share is 60%.
+
+        Cut     time  from  to
+          1  0:00:05     6  22
+          2  0:00:38    27  30
+          3  0:00:44    30  33
+
+           Time  live lag  lanes     backlog #  parked +
+        0:00:00      0.0s  live              0         0
+        0:00:05      4.0s  live              0         0
+        0:00:05      0.0s  live + 2         15         0  ##############################
+        0:00:21      0.0s  live + 1          0         2  ++++
+        0:00:24      0.0s  live              0         0
+        0:00:38      4.0s  live              0         0
+        0:00:38      0.0s  live + 2          3         0  ######
+        0:00:44      4.0s  live + 2          3         0  ######
+        0:00:44      0.0s  live + 2          6         0  ############
+        0:00:54      0.0s  live + 1          1         0  ##
+        0:00:55      0.6s  live              0         0
+        0:01:00      0.0s  live              0         0
+
+        Delays                events  median    99%  worst
+        New orders, split          4    1.5s   3.9s   3.9s
+        New orders, one lane       4    6.3s   8.9s   8.9s
+        Old orders, split         32    9.4s  17.1s  17.1s
+        Old orders, one lane      32    9.5s  24.8s  24.8s
+        All orders, split         36    8.8s  17.1s  17.1s
+        All orders, one lane      36    8.6s  24.8s  24.8s
+
+        Faults: 1 crash, and 8 lost, 17 repeated and 11 late messages.
+        The log held at most 21 entries at once, of 38 in all.
+        It kept 21 entries past --retention, up to an age of 15.0s. Dropping on time could lose events.
+
+        """,
+    }
+  })
+}
+
+test "a share that leaves the live lane nothing is refused" with scenarios {
+  with_tool(() => {
+    expect run_command("--share 100")
+      == CommandResult { exit_code: 2, stderr: "lanes: --share must be 1 to 99 (see --help)\n" }
+  })
+}
