@@ -1,8 +1,10 @@
 import ./cluster { Cluster }
 import ./delays { Summary }
 import ./live { Live }
+import ./observer { plain_lag }
 import ./sale { Sale, logged_by }
-import ./simulation { Faults, LagRule, Plan }
+import ./samples { cuts_on_lag, no_cuts, one_cut }
+import ./simulation { Faults, MaxLag }
 import ./timeline { TooManyRows }
 
 const swamped = Sale {
@@ -15,21 +17,22 @@ const swamped = Sale {
   repeat_percent: 5,
 }
 
-fn setup_for(cut: Position) -> Setup {
-  faults = Faults { loss_percent: 2, repeat_percent: 5, late_percent: 2, crashes: 2 }
-  Setup { capacity: 30, share: 50, faults, plan: Plan { at: 20s, cut, lane_count: 3 } }
+const mild_faults = Faults { loss_percent: 2, repeat_percent: 5, late_percent: 2, crashes: 2 }
+
+fn swamped_with_cut(cut: Position) -> Setup {
+  Setup { ..one_cut(20s, cut, 3, mild_faults), capacity: 30 }
 }
 
-// This cuts many times, while lanes are open and after they've closed.
-fn lag_setup() -> Setup {
-  Setup { ..setup_for(0), plan: none, lag_rule: LagRule { max_lag: 1s, lane_count: 3 } }
+// A limit of 1s cuts many times, while lanes are open and after they've closed.
+fn swamped_with_max_lag(max_lag: MaxLag) -> Setup {
+  Setup { ..cuts_on_lag(max_lag, 3, mild_faults), capacity: 30 }
 }
 
 test "the timeline shows the lanes open, shrink and close one by one" {
   var rng = random.new(each(1..=5))
   arrivals = swamped.arrivals(edit rng)
   cut = logged_by(arrivals, 20s)
-  snapshots = simulate_sale(arrivals, cut, setup_for(cut), 5s, rng).snapshots
+  snapshots = simulate_sale(arrivals, cut, swamped_with_cut(cut), 5s, rng).snapshots
 
   var open_lanes = snapshots.map(snapshot => snapshot.open_lanes)
   open_lanes.dedup()
@@ -51,7 +54,7 @@ test "the parked count falls as workers report, and not only when their lanes cl
   cut = logged_by(arrivals, 20s)
 
   // A lane drains what's parked for it in a few seconds, so this looks every second.
-  snapshots = simulate_sale(arrivals, cut, setup_for(cut), 1s, rng).snapshots
+  snapshots = simulate_sale(arrivals, cut, swamped_with_cut(cut), 1s, rng).snapshots
   stretches = snapshots.chunks_by(snapshot => snapshot.open_lanes)
   expect stretches.any(rows => not rows.map(snapshot => snapshot.parked_count).is_sorted())
 }
@@ -60,19 +63,12 @@ test "the parked count falls as workers report, and not only when their lanes cl
 // same seed. It mustn't call timeline.stet or delays.stet, which it checks.
 
 fn plain_snapshot(cluster: Cluster, live: Live, arrivals: [Arrival], now: Duration) -> Snapshot {
-  window = live.window
-  var live_lag = 0s
-  for at in 0..cluster.log.size {
-    is_unsettled = at >= window.next or window.slots.any(slot => slot.entry.position == at)
-    if is_unsettled { live_lag = max(live_lag, now - arrivals[at].at) }
-  }
-
   open_lanes = live.lanes.filter(lane => not lane.is_closed)
   skipped = live.backlogs.flat_map(backlog => copy cluster.log[backlog.start..backlog.cut])
   left = Set.of(skipped).difference(Set.of(cluster.store.orders.effects))
   Snapshot {
     at: now,
-    live_lag,
+    live_lag: plain_lag(live.window, arrivals[..cluster.log.size], now),
     backlog_count: left.size,
     parked_count: open_lanes.sum(lane => lane.parked[lane.finished_count..].size),
     open_lanes: open_lanes.size,
@@ -103,14 +99,15 @@ test "the timeline has the rows that a plain observer would take" {
   with_lulls = Sale { ..swamped, calm: 30m, calm_orders: 10 }
   arrivals = each(swamped, with_lulls).arrivals(edit rng)
   cut = logged_by(arrivals, each(15s, 20s))
-  _ = check_timeline(arrivals, setup_for(cut), rng)
+  _ = check_timeline(arrivals, swamped_with_cut(cut), rng)
 }
 
 test "with many cuts, the timeline has the rows that a plain observer would take" {
   set_time_limit(120s)
   var rng = random.new(each(1..=3))
   with_lulls = Sale { ..swamped, calm: 30m, calm_orders: 10 }
-  rows = check_timeline(each(swamped, with_lulls).arrivals(edit rng), lag_setup(), rng)
+  arrivals = each(swamped, with_lulls).arrivals(edit rng)
+  rows = check_timeline(arrivals, swamped_with_max_lag(1s), rng)
 
   before_cuts = rows.chunks_by(row => row.at).filter(same => same.size == 2).map(same => same[0])
   expect before_cuts.any(
@@ -160,7 +157,7 @@ test "the delays and counts are those that a plain observer would measure" {
   var rng = random.new(each(1..=2))
   arrivals = swamped.arrivals(edit rng)
   cut = logged_by(arrivals, 15s)
-  setup = each(setup_for(cut), Setup { ..setup_for(cut), plan: none })
+  setup = each(swamped_with_cut(cut), Setup { ..swamped_with_cut(cut), plan: none })
   outcome = simulate_sale(arrivals, cut, setup, 1h, rng)
 
   var simulation = Simulation.new(arrivals, setup, rng)
@@ -187,7 +184,7 @@ test "the delays and counts are those that a plain observer would measure" {
 test "the last cut divides old orders from new, and with no cut all are new" {
   var rng = random.new(1)
   arrivals = swamped.arrivals(edit rng)
-  setup = Setup { ..lag_setup(), lag_rule: LagRule { max_lag: 5s, lane_count: 3 } }
+  setup = swamped_with_max_lag(5s)
   outcome = simulate_sale(arrivals, none, setup, 1h, rng)
   expect outcome.cuts.size > 1 and outcome.dividing_cut == outcome.cuts.last()?.backlog.cut
   expect outcome.delays == simulate_sale(arrivals, outcome.dividing_cut, setup, 1h, rng).delays
@@ -201,7 +198,7 @@ test "a lull has a row at each interval, with nothing waiting" {
     Arrival { at: 0s, event: Event { order: 0, number: 1 } },
     Arrival { at: 10h + 1m, event: Event { order: 0, number: 2 } },
   ]
-  outcome = simulate_sale(arrivals, 1, setup_for(1), 1h, random.new(1))
+  outcome = simulate_sale(arrivals, 1, swamped_with_cut(1), 1h, random.new(1))
   expect outcome.snapshots == List.filled_by(11, hour => Snapshot { at: hour * 1h, live_lag: 0s })
 }
 
@@ -211,8 +208,7 @@ fn run_with_lull(lull: Duration, interval: Interval?) -> Outcome {
     Arrival { at: 0s, event: Event { order: 0, number: 1 } },
     Arrival { at: lull, event: Event { order: 0, number: 2 } },
   ]
-  setup = Setup { capacity: 10, share: 50, faults: Faults {}, plan: none }
-  simulate_sale(arrivals, 1, setup, interval, random.new(1))
+  simulate_sale(arrivals, 1, no_cuts(), interval, random.new(1))
 }
 
 test "a timeline may have 1,000,000 rows and no more, whatever its interval" {
@@ -228,9 +224,7 @@ test "a run with no timeline keeps no rows, however long it lasts" {
 
 test "a cut's two rows count toward the limit" {
   // The one event finds every message late, so the log is cut a second after it arrives.
-  faults = Faults { late_percent: 100 }
-  lag_rule = LagRule { max_lag: 1s, lane_count: 1 }
-  setup = Setup { capacity: 10, share: 50, faults, plan: none, lag_rule }
+  setup = cuts_on_lag(1s, 1, Faults { late_percent: 100 })
 
   // That's 999,997 rows at intervals, two at the cut and one when the lane closes.
   fitting = [Arrival { at: 999_996h, event: Event { order: 0, number: 1 } }]

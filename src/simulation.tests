@@ -1,39 +1,27 @@
 import ./audit { check_finished, check_handed_out, check_safety }
 import ./messages { Message }
+import ./observer { plain_held, plain_lag, would_be_read }
 import ./outcome { Outcome, simulate_sale }
 import ./report
 import ./sale { Sale, Span, logged_by }
-import ./sweeper { LogSize, Overdue }
-import ./window { Window }
-
-const tiny_sale = Sale {
-  rush: 1s,
-  rush_orders: 15,
-  calm: 10s,
-  calm_orders: 5,
-  events_per_order: 3,
-  longest_gap: 3s,
-  repeat_percent: 10,
+import ./samples {
+  RoughFaults, cuts_on_lag, is_about, no_cuts, one_cut, orders_at_once, random_cuts, tiny_sale,
+  usual_faults,
 }
-
-type Rough = Int where 0 <= it <= 40
+import ./sweeper { LogSize, Overdue }
 
 test "a sale ends with every event applied and the lanes rejoined, through any faults" (
   seed: Int,
   share: SharePercent,
-  loss_percent: Rough,
-  repeat_percent: Rough,
-  late_percent: Rough,
-  crashes: Rough,
+  rough: RoughFaults,
 ) {
   set_time_limit(120s)
   var rng = random.new(seed)
   arrivals = tiny_sale.arrivals(edit rng)
-  plan = Plan { at: 2s, cut: logged_by(arrivals, 2s), lane_count: rng.between(1, 4) }
-  faults = Faults { loss_percent, repeat_percent, late_percent, crashes }
+  setup = one_cut(2s, logged_by(arrivals, 2s), rng.between(1, 4), rough.faults())
 
-  var simulation = Simulation.new(arrivals, Setup { capacity: 10, share, faults, plan }, rng)
-  expect simulation.crash_points.size == crashes
+  var simulation = Simulation.new(arrivals, Setup { ..setup, share }, rng)
+  expect simulation.crash_points.size == rough.crashes
   while not simulation.is_over() {
     if simulation.step() is not none { check_safety(simulation.cluster) }
   }
@@ -47,8 +35,7 @@ test "a sale ends with every event applied and the lanes rejoined, through any f
 test "in a swamped store, catch-up work gets its share of the effects, and the live lane the rest" {
   share = each(1, 25, 50, 90, 99)
   arrivals = orders_at_once(2000)
-  plan = Plan { at: 0s, cut: 1000, lane_count: 2 }
-  setup = Setup { capacity: 10, share, faults: Faults {}, plan }
+  setup = Setup { ..one_cut(0s, 1000, 2), share }
 
   var simulation = Simulation.new(arrivals, setup, random.new(1))
   while simulation.cluster.store.orders.effects.size < 600 { simulation.step() }
@@ -58,9 +45,6 @@ test "in a swamped store, catch-up work gets its share of the effects, and the l
   expect simulation.now >= 59.9s
 }
 
-// The command's defaults, but for its crashes.
-const usual_faults = Faults { loss_percent: 1, repeat_percent: 2, late_percent: 1 }
-
 // Returns the backlog's events among the first 2,000 effects, while both sides have plenty to do.
 fn backlog_effects(
   capacity: Capacity,
@@ -69,8 +53,8 @@ fn backlog_effects(
   faults: Faults,
 ) -> List<Event> {
   arrivals = orders_at_once(6000)
-  plan = Plan { at: 0s, cut: 3000, lane_count }
-  var simulation = Simulation.new(arrivals, Setup { capacity, share, faults, plan }, random.new(1))
+  setup = Setup { ..one_cut(0s, 3000, lane_count, faults), capacity, share }
+  var simulation = Simulation.new(arrivals, setup, random.new(1))
   while simulation.cluster.store.orders.effects.size < 2000 { simulation.step() }
 
   simulation.cluster.store.orders.effects.filter(event => event.order < 3000)
@@ -100,8 +84,7 @@ test "in a swamped store, the workers get equal parts of catch-up work's share" 
 
 test "a node that has crashed does nothing until it's back" {
   arrivals = [Arrival { at: 0s, event: Event { order: 0, number: 1 } }]
-  setup = Setup { capacity: 10, share: 50, faults: Faults {}, plan: none }
-  var simulation = Simulation.new(arrivals, setup, random.new(1))
+  var simulation = Simulation.new(arrivals, no_cuts(), random.new(1))
   simulation.down_until[each(Node.log, Node.store, Node.consumer(:live))] = 20s
 
   while simulation.step() is none {}
@@ -110,12 +93,7 @@ test "a node that has crashed does nothing until it's back" {
 
 // Each order has one event, and half of them are left to two workers, so every node stays busy.
 fn busy_simulation(arrivals: [Arrival], faults: Faults, seed: Int) -> Simulation {
-  plan = Plan { at: 0s, cut: arrivals.size / 2, lane_count: 2 }
-  Simulation.new(arrivals, Setup { capacity: 10, share: 50, faults, plan }, random.new(seed))
-}
-
-fn orders_at_once(count: Size) -> List<Arrival> {
-  List.filled_by(count, order => Arrival { at: 0s, event: Event { order, number: 1 } })
+  Simulation.new(arrivals, one_cut(0s, arrivals.size / 2, 2, faults), random.new(seed))
 }
 
 fn has_work_in_hand(cluster: Cluster, node: Node) -> Bool {
@@ -220,9 +198,7 @@ test "a crash of a node that's down starts its downtime again, and isn't counted
 test "the log is cut on time, or as soon as the live lane is back" {
   (back_at, cut_at) = each((0s, 2s), (20.05s, 20.1s))
   arrivals = orders_at_once(100)
-  plan = Plan { at: 2s, cut: 100, lane_count: 2 }
-  setup = Setup { capacity: 10, share: 50, faults: Faults {}, plan }
-  var simulation = Simulation.new(arrivals, setup, random.new(1))
+  var simulation = Simulation.new(arrivals, one_cut(2s, 100, 2), random.new(1))
   simulation.down_until[:consumer(:live)] = back_at
 
   while simulation.cluster.live.backlogs.is_empty() and not simulation.is_over() {
@@ -245,8 +221,7 @@ test "crashes are spread over the events that take effect" {
 test "when every message is repeated, each is sent exactly twice" {
   var rng = random.new(1)
   arrivals = tiny_sale.arrivals(edit rng)
-  setup = Setup { capacity: 10, share: 50, faults: Faults { repeat_percent: 100 }, plan: none }
-  var simulation = Simulation.new(arrivals, setup, rng)
+  var simulation = Simulation.new(arrivals, no_cuts(Faults { repeat_percent: 100 }), rng)
   while not simulation.is_over() { simulation.step() }
 
   check_finished(simulation.cluster)
@@ -266,10 +241,6 @@ fn Simulation.watch_messages(edit self) -> List<Duration?> {
   }
 
   fates
-}
-
-fn is_about(percent: Percent, part: Size, whole: Size) -> Bool {
-  (100 * part - percent * whole).abs() <= 2 * whole
 }
 
 test "with no faults, every message is sent once and takes 20 to 80 ms" {
@@ -315,8 +286,7 @@ test "an order whose two events are a year apart takes few steps" {
     Arrival { at: 0s, event: Event { order: 0, number: 1 } },
     Arrival { at: 8760h, event: Event { order: 0, number: 2 } },
   ]
-  setup = Setup { capacity: 10, share: 50, faults: Faults {}, plan: none }
-  var simulation = Simulation.new(arrivals, setup, random.new(1))
+  var simulation = Simulation.new(arrivals, no_cuts(), random.new(1))
   expect simulation.is_over_within(1000)
 }
 
@@ -331,8 +301,8 @@ test "the steps that a run takes depend on its events, and not on how long the s
   set_time_limit(120s)
   var rng = random.new(seed)
   arrivals = Sale { ..tiny_sale, rush, calm, longest_gap }.arrivals(edit rng)
-  plan = Plan { at: split_at, cut: logged_by(arrivals, split_at), lane_count: rng.between(1, 4) }
-  setup = Setup { capacity: 10, share: 50, faults: Faults { ..usual_faults, crashes: 3 }, plan }
+  faults = Faults { ..usual_faults, crashes: 3 }
+  setup = one_cut(split_at, logged_by(arrivals, split_at), rng.between(1, 4), faults)
 
   var simulation = Simulation.new(arrivals, setup, rng)
 
@@ -349,8 +319,7 @@ fn total_delay_after_lulls(faults: Faults, may_jump: Bool) -> Duration {
     event: Event { order, number: 1 },
   })
 
-  setup = Setup { capacity: 10, share: 50, faults, plan: none }
-  var simulation = Simulation.new(arrivals, setup, random.new(1)), total = 0s
+  var simulation = Simulation.new(arrivals, no_cuts(faults), random.new(1)), total = 0s
   while simulation.cluster.store.orders.effects.size < arrivals.size {
     // The clock can't jump to an event that it hasn't been shown.
     if not may_jump {
@@ -370,36 +339,17 @@ test "an event after a lull waits as long as it would if the clock hadn't jumped
   expect ticking * 95 <= jumping * 100 <= ticking * 105
 }
 
-fn lag_setup(max_lag: MaxLag, lane_count: LaneCount, faults: Faults) -> Setup {
-  Setup { capacity: 10, share: 50, faults, plan: none, lag_rule: LagRule { max_lag, lane_count } }
-}
-
-// The age of the oldest entry that the live lane hasn't settled, if nothing changes until `time`.
-fn plain_lag(window: Window, arrivals: [Arrival], time: Duration) -> Duration {
-  var lag = 0s
-  for position, arrival in arrivals {
-    if position >= window.next or window.slots.any(slot => slot.entry.position == position) {
-      lag = max(lag, time - arrival.at)
-    }
-  }
-
-  lag
-}
-
 test "the log is cut exactly when the lag is at its limit, and the sale ends, through any faults" (
   seed: Int,
-  loss_percent: Rough,
-  repeat_percent: Rough,
-  late_percent: Rough,
-  crashes: Rough,
+  rough: RoughFaults,
 ) {
   set_time_limit(120s)
   var rng = random.new(seed)
   arrivals = Sale { ..tiny_sale, calm: each(10s, 10m) }.arrivals(edit rng)
   max_lag = random_duration(edit rng, 1s, 4s)
-  faults = Faults { loss_percent, repeat_percent, late_percent, crashes }
+  setup = cuts_on_lag(max_lag, rng.between(1, 4), rough.faults())
 
-  var simulation = Simulation.new(arrivals, lag_setup(max_lag, rng.between(1, 4), faults), rng)
+  var simulation = Simulation.new(arrivals, setup, rng)
   while not simulation.is_over() {
     window = simulation.cluster.live.window
     cut_count = simulation.cluster.live.backlogs.size
@@ -423,18 +373,14 @@ test "the log is cut exactly when the lag is at its limit, and the sale ends, th
 test "every turn makes an event take effect, however often the log is cut, through any faults" (
   seed: Int,
   share: SharePercent,
-  loss_percent: Rough,
-  repeat_percent: Rough,
-  late_percent: Rough,
-  crashes: Rough,
+  rough: RoughFaults,
 ) {
   set_time_limit(120s)
   var rng = random.new(seed)
   arrivals = tiny_sale.arrivals(edit rng)
-  faults = Faults { loss_percent, repeat_percent, late_percent, crashes }
 
   // The store is slow, so requests are still queued when the log is cut.
-  setup = Setup { ..lag_setup(1s, rng.between(1, 4), faults), capacity: 2, share }
+  setup = Setup { ..cuts_on_lag(1s, rng.between(1, 4), rough.faults()), capacity: 2, share }
   var simulation = Simulation.new(arrivals, setup, rng)
   while not simulation.is_over() {
     is_turn = simulation.agenda.peek()?.action == :turn
@@ -445,7 +391,7 @@ test "every turn makes an event take effect, however often the log is cut, throu
 test "a lag of exactly the limit is cut, or as soon as the live lane is back" {
   (back_at, cut_at) = each((0s, 2s), (20.05s, 20.1s))
   arrivals = orders_at_once(100)
-  var simulation = Simulation.new(arrivals, lag_setup(2s, 2, Faults {}), random.new(1))
+  var simulation = Simulation.new(arrivals, cuts_on_lag(2s, 2), random.new(1))
   simulation.down_until[:consumer(:live)] = back_at
 
   while simulation.cluster.live.backlogs.is_empty() { simulation.step() }
@@ -456,15 +402,15 @@ test "until its second cut, a run goes as if its first had been planned" (seed: 
   set_time_limit(120s)
   var rng = random.new(seed)
   arrivals = tiny_sale.arrivals(edit rng)
-  setup = lag_setup(1s, 2, Faults { ..usual_faults, crashes: 2 })
+  setup = cuts_on_lag(1s, 2, Faults { ..usual_faults, crashes: 2 })
   var lagging = Simulation.new(arrivals, setup, rng)
   while lagging.cluster.live.backlogs.is_empty() {
     if lagging.is_over() { return }
     lagging.step()
   }
 
-  plan = Plan { at: lagging.now, cut: logged_by(arrivals, lagging.now), lane_count: 2 }
-  var planned = Simulation.new(arrivals, Setup { ..setup, plan, lag_rule: none }, rng)
+  same_cut = one_cut(lagging.now, logged_by(arrivals, lagging.now), 2, setup.faults)
+  var planned = Simulation.new(arrivals, same_cut, rng)
   while planned.cluster.live.backlogs.is_empty() { planned.step() }
 
   while lagging.cluster.live.backlogs.size == 1 and not lagging.is_over() {
@@ -474,65 +420,15 @@ test "until its second cut, a run goes as if its first had been planned" (seed: 
   }
 }
 
-// What follows works out from NOTES.md, slowly, which entries the log should hold. It mustn't call
-// sweeper.stet, or Cluster's own test of what's needed.
-
-fn would_be_read(cluster: Cluster, position: Position) -> Bool {
-  for round, backlog in cluster.live.backlogs {
-    if not (backlog.start <= position < backlog.cut) { continue }
-
-    worker = cluster.workers[cluster.log[position].order % cluster.workers.size]
-    return worker.round < round
-      or (worker.round == round and match worker.stage {
-        :joining => true
-        :backlog(_) => would_read_again(worker.window, position)
-        :parked | :retired => false
-      })
-  }
-
-  would_read_again(cluster.live.window, position)
-}
-
-fn would_read_again(window: Window, position: Position) -> Bool {
-  window.next <= position or window.slots.any(slot => slot.entry.position <= position)
-}
-
-// Returns which of these entries the log should hold at this time.
-fn plain_held(
-  cluster: Cluster,
-  logged: [Arrival],
-  retention: Retention,
-  time: Duration,
-) -> List<Position> {
-  List
-    .filled_by(logged.size, position => Position(position))
-    .filter(position => time < logged[position].at + retention or would_be_read(cluster, position))
-}
-
-// Cuts once, many times or never.
-fn retention_setup(arrivals: [Arrival], faults: Faults, edit rng: Rng) -> Setup {
-  lane_count = rng.between(1, 4)
-  uncut = Setup { capacity: 10, share: 50, faults, plan: none }
-  match rng.below(3) {
-    0 => Setup { ..uncut, plan: Plan { at: 2s, cut: logged_by(arrivals, 2s), lane_count } }
-    1 => lag_setup(random_duration(edit rng, 1s, 4s), lane_count, faults)
-    else => uncut
-  }
-}
-
 test "the log holds exactly the entries that are young or still needed, through any faults" (
   seed: Int,
-  loss_percent: Rough,
-  repeat_percent: Rough,
-  late_percent: Rough,
-  crashes: Rough,
+  rough: RoughFaults,
 ) {
   set_time_limit(120s)
   var rng = random.new(seed)
   arrivals = Sale { ..tiny_sale, calm: each(10s, 3m) }.arrivals(edit rng)
-  faults = Faults { loss_percent, repeat_percent, late_percent, crashes }
   retention = random_duration(edit rng, 1s, if rng.chance(0.5) { 3s } else { 1m })
-  setup = Setup { ..retention_setup(arrivals, faults, edit rng), retention }
+  setup = Setup { ..random_cuts(arrivals, rough.faults(), edit rng), retention }
 
   var simulation = Simulation.new(arrivals, setup, rng), most_held = 0
   while not simulation.is_over() {
@@ -574,16 +470,12 @@ fn report_lines(outcome: Outcome) -> List<Text> {
 
 test "the report warns exactly when an entry was kept past the retention, through any faults" (
   seed: Int,
-  loss_percent: Rough,
-  repeat_percent: Rough,
-  late_percent: Rough,
-  crashes: Rough,
+  rough: RoughFaults,
 ) {
   set_time_limit(120s)
   var rng = random.new(seed)
   arrivals = Sale { ..tiny_sale, calm: each(10s, 3m) }.arrivals(edit rng)
-  faults = Faults { loss_percent, repeat_percent, late_percent, crashes }
-  setup = retention_setup(arrivals, faults, edit rng)
+  setup = random_cuts(arrivals, rough.faults(), edit rng)
   var simulation = Simulation.new(arrivals, setup, rng)
   ages = simulation.watch_ages().sorted()
 
@@ -609,16 +501,12 @@ test "the report warns exactly when an entry was kept past the retention, throug
 
 test "a run goes the same however soon the log drops entries, and it hands out none of those" (
   seed: Int,
-  loss_percent: Rough,
-  repeat_percent: Rough,
-  late_percent: Rough,
-  crashes: Rough,
+  rough: RoughFaults,
 ) {
   set_time_limit(120s)
   var rng = random.new(seed)
   arrivals = tiny_sale.arrivals(edit rng)
-  faults = Faults { loss_percent, repeat_percent, late_percent, crashes }
-  setup = retention_setup(arrivals, faults, edit rng)
+  setup = random_cuts(arrivals, rough.faults(), edit rng)
 
   var keeping = Simulation.new(arrivals, setup, rng)
   var dropping = Simulation.new(arrivals, Setup { ..setup, retention: 1s }, rng)
@@ -633,8 +521,7 @@ test "a run goes the same however soon the log drops entries, and it hands out n
 }
 
 fn with_retention(arrivals: [Arrival], retention: Retention) -> Simulation {
-  setup = Setup { capacity: 10, share: 50, faults: Faults {}, plan: none, retention }
-  Simulation.new(arrivals, setup, random.new(1))
+  Simulation.new(arrivals, Setup { ..no_cuts(), retention }, random.new(1))
 }
 
 test "an entry that's dropped just as another arrives goes first, even after a lull" {
@@ -687,13 +574,13 @@ fn Simulation.watch_lag(edit self) -> Duration {
 // Tries a limit of exactly the greatest lag that the sale has with no cuts, and one just over it.
 // Returns whether the first was reached with no cut.
 fn check_lag_sentence(arrivals: [Arrival], faults: Faults, rng: Rng) -> Bool {
-  var uncut = Simulation.new(arrivals, Setup { capacity: 10, share: 50, faults, plan: none }, rng)
+  var uncut = Simulation.new(arrivals, no_cuts(faults), rng)
   greatest = MaxLag.of(uncut.watch_lag()) else return false
 
-  under = simulate_sale(arrivals, none, lag_setup(greatest + 1us, 1, faults), 1h, rng)
+  under = simulate_sale(arrivals, none, cuts_on_lag(greatest + 1us, 1, faults), 1h, rng)
   expect report_lines(under)[1] == "The live lag never reached --max-lag, so the log wasn't split."
 
-  reached = simulate_sale(arrivals, none, lag_setup(greatest, 1, faults), 1h, rng)
+  reached = simulate_sale(arrivals, none, cuts_on_lag(greatest, 1, faults), 1h, rng)
   opening = if reached.cuts.is_empty() {
     "The live lag reached --max-lag only while the live lane was down, so the log wasn't split."
   } else {
@@ -706,19 +593,12 @@ fn check_lag_sentence(arrivals: [Arrival], faults: Faults, rng: Rng) -> Bool {
 
 test "the report says that the lag never reached its limit exactly when that's so" (
   seed: Int,
-  loss_percent: Rough,
-  repeat_percent: Rough,
-  late_percent: Rough,
-  crashes: Rough,
+  rough: RoughFaults,
 ) {
   set_time_limit(120s)
   var rng = random.new(seed)
   arrivals = Sale { ..tiny_sale, calm: each(10s, 10m) }.arrivals(edit rng)
-  _ = check_lag_sentence(
-    arrivals,
-    Faults { loss_percent, repeat_percent, late_percent, crashes },
-    rng,
-  )
+  _ = check_lag_sentence(arrivals, rough.faults(), rng)
 }
 
 // Even with these faults, only about one run in 10,000 reaches its limit and makes no cut.
