@@ -8,7 +8,7 @@ part of simulation
 // If the live lane will have been up for a tenth of a second at this time, no entry from its
 // checkpoint on will be older than the limit plus that tenth.
 pub spec fn Simulation.is_within_lag_at(self, time: Duration) -> Bool {
-  rule = @setup.lag_rule else return true
+  some(:on_lag(max_lag)) = @setup.cut_rule else return true
   if @down_until.get(:consumer(:live)) is some(back_at)
       and time.micros() < back_at.micros() + 100_000 {
     return true
@@ -16,16 +16,16 @@ pub spec fn Simulation.is_within_lag_at(self, time: Duration) -> Bool {
 
   every position, arrival in @arrivals {
     if position >= @cluster.live.window.checkpoint() {
-      time.micros() - arrival.at.micros() <= rule.max_lag.micros() + 100_000
+      time.micros() - arrival.at.micros() <= max_lag.micros() + 100_000
     }
   }
 }
 
 // A crash may change when the live lane is back, but it can't be back before the very next tick.
 spec fn Simulation.is_soon_enough(self, tick_at: Duration) -> Bool {
-  rule = @setup.lag_rule else return true
+  some(:on_lag(max_lag)) = @setup.cut_rule else return true
   oldest = @arrivals.get(@cluster.live.window.checkpoint()) else return true
-  tick_at.micros() - oldest.at.micros() <= rule.max_lag.micros() + 100_000
+  tick_at.micros() - oldest.at.micros() <= max_lag.micros() + 100_000
     or (tick_at.micros() <= @now.micros() + 100_000
       and @down_until.get(:consumer(:live)) is some(back_at)
       and tick_at.micros() < back_at.micros() + 100_000)

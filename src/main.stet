@@ -3,11 +3,11 @@ import cli
 import random
 import system { unquoted_line }
 import ./log { LaneCount, Position }
-import ./outcome { simulate_sale }
+import ./outcome { one_lane_delays, simulate_sale }
 import ./report
 import ./sale { Arrival, EventsPerOrder, OrderCount, Percent, Sale, Span, logged_by, max_events }
 import ./share { SharePercent }
-import ./simulation { Capacity, CrashCount, Faults, LagRule, LossPercent, MaxLag, Plan, Setup }
+import ./simulation { Capacity, CrashCount, CutRule, Faults, LossPercent, MaxLag, Plan, Setup }
 import ./sweeper { Retention }
 import ./timeline { Interval, TooManyRows, max_rows }
 
@@ -43,15 +43,14 @@ Options is cli.Cli
 type TooManyEvents { event_count: Size }
 type CutPastEnd { log_size: Size }
 
-// With --max-lag, no cut is planned.
-fn planned_cut(options: Options, arrivals: [Arrival]) -> Plan? {
-  if options.max_lag is not none { return none }
+fn choose_cut_rule(options: Options, arrivals: [Arrival]) -> CutRule {
+  if options.max_lag is some(max_lag) { return :on_lag(max_lag) }
 
   at = options.split_at else default_split_at
   log_size = logged_by(arrivals, at)
   cut = options.cut else log_size
   if cut > log_size { fail CutPastEnd { log_size } }
-  Plan { at, cut, lane_count: options.workers }
+  :planned(Plan { at, cut })
 }
 
 fn run(options: Options) -> Text {
@@ -81,21 +80,19 @@ fn run(options: Options) -> Text {
     crashes: options.crashes,
   }
 
-  plan = planned_cut(options, arrivals)
-  lag_rule = options.max_lag.map(max_lag => LagRule { max_lag, lane_count: options.workers })
-  one_lane = Setup {
+  cut_rule = choose_cut_rule(options, arrivals)
+  setup = Setup {
     capacity: options.capacity,
     share: options.share,
     faults,
-    plan: none,
+    lane_count: options.workers,
+    cut_rule,
     retention: options.retention,
   }
 
-  with_cuts = Setup { ..one_lane, plan, lag_rule }
-
-  split = simulate_sale(arrivals, plan?.cut, with_cuts, options.every, rng)
-  single = simulate_sale(arrivals, split.dividing_cut, one_lane, none, rng)
-  report.render(sale, split, single, if lag_rule is none { :plan } else { :lag })
+  split = simulate_sale(arrivals, setup, options.every, rng)
+  one_lane = one_lane_delays(arrivals, setup, split.dividing_cut, rng)
+  report.render(sale, cut_rule, split, one_lane)
 }
 
 fn main() -> u8 {

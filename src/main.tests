@@ -165,17 +165,16 @@ test "every option reaches the run that it describes" with scenarios {
   }
 
   faults = Faults { loss_percent: 4, repeat_percent: 9, late_percent: 6, crashes: 2 }
-  plan = Plan { at: 13s, cut: 310, lane_count: 5 }
-  with_split = Setup { capacity: 12, share: 35, faults, plan }
-  one_lane = Setup { capacity: 12, share: 35, faults, plan: none }
+  cut_rule = CutRule.planned(Plan { at: 13s, cut: 310 })
+  setup = Setup { capacity: 12, share: 35, faults, lane_count: 5, cut_rule }
 
   var rng = random.new(77)
   arrivals = given.arrivals(edit rng)
   expected = report.render(
     given,
-    simulate_sale(arrivals, 310, with_split, 8s, rng),
-    simulate_sale(arrivals, 310, one_lane, none, rng),
-    :plan,
+    cut_rule,
+    simulate_sale(arrivals, setup, 8s, rng),
+    one_lane_delays(arrivals, setup, 310, rng),
   )
   expect expected.contains("to 5 catch-up workers") and expected.contains("Its share is 35%")
 

@@ -2,10 +2,10 @@
 import random { Rng }
 import ./delays { Delays }
 import ./events { Event }
-import ./log { Position }
+import ./log { Backlog, Position }
 import ./sale { Arrival, are_oldest_first, arrive_in_sequence }
 import ./share { Share }
-import ./simulation { FaultCounts, Setup, Simulation }
+import ./simulation { CutRule, FaultCounts, Setup, Simulation }
 import ./sweeper { LogSize, Overdue }
 import ./timeline { Cut, Interval, Snapshot, Timeline }
 
@@ -22,33 +22,20 @@ pub data Outcome {
   overdue: Overdue = Overdue {},
 }
 
-// `cut` divides old orders from new ones, even in a run that doesn't split. If it's none, the run's
-// own last cut does, or all orders are new. With no interval, the run keeps no timeline, and so no
-// list of its cuts.
 pub fn simulate_sale(
   arrivals: [Arrival],
-  cut: Position?,
   setup: Setup,
-  interval: Interval?,
+  interval: Interval,
   take rng: Rng,
 ) -> Outcome {
   proved require arrive_in_sequence(arrivals), are_oldest_first(arrivals)
-  claim if interval is none { succeeds and result.snapshots.is_empty() }
 
   var simulation = Simulation.new(arrivals, setup, rng)
-  var effect_times = Map<Event, Duration>()
-  var timeline = interval.map(gap => Timeline.new(arrivals, gap))
-  loop {
-    if edit timeline is some(rows) { rows.observe(simulation.cluster, simulation.now) }
-    if simulation.is_over() { break }
-
-    event = simulation.step() else continue
-    effect_times[event] = simulation.now
-    if edit timeline is some(rows) { rows.note_effect(event) }
-  }
+  var timeline: Timeline? = Timeline.new(arrivals, interval)
+  effect_times = run_to_end(edit simulation, edit timeline)
 
   cluster = simulation.cluster
-  dividing_cut = cut else cluster.live.backlogs.last()?.cut else 0
+  dividing_cut = find_dividing_cut(setup.cut_rule, cluster.live.backlogs)
   Outcome {
     delays: delays.measure(arrivals, dividing_cut, effect_times),
     dividing_cut,
@@ -60,5 +47,44 @@ pub fn simulate_sale(
     fault_counts: simulation.fault_counts,
     log_size: simulation.sweeper?.log_size,
     overdue: simulation.sweeper?.overdue else Overdue {},
+  }
+}
+
+// A planned cut divides old orders from new ones even if it found nothing to skip. Otherwise the
+// last cut does, and if there was none, all orders are new.
+fn find_dividing_cut(rule: CutRule?, backlogs: [Backlog]) -> Position {
+  if rule is some(:planned(plan)) { plan.cut } else { backlogs.last()?.cut else 0 }
+}
+
+// Runs the same sale with no cuts, for comparison. Only its delays are reported, so it drops no
+// entries and keeps no timeline, which could be refused for its length.
+pub fn one_lane_delays(
+  arrivals: [Arrival],
+  setup: Setup,
+  dividing_cut: Position,
+  take rng: Rng,
+) -> Delays {
+  proved require arrive_in_sequence(arrivals), are_oldest_first(arrivals)
+  claim succeeds
+
+  var simulation = Simulation.new(arrivals, Setup { ..setup, cut_rule: none, retention: none }, rng)
+  var no_timeline: Timeline? = none
+  delays.measure(arrivals, dividing_cut, run_to_end(edit simulation, edit no_timeline))
+}
+
+// Returns when each event took effect. Both runs share this loop, since a second call of `step`
+// would slow them both.
+fn run_to_end(edit simulation: Simulation, edit timeline: Timeline?) -> Map<Event, Duration> {
+  proved require simulation.will_tick_in_time()
+  claim if old timeline is none { succeeds and timeline is none }
+
+  var effect_times = Map<Event, Duration>()
+  loop {
+    if edit timeline is some(rows) { rows.observe(simulation.cluster, simulation.now) }
+    if simulation.is_over() { return effect_times }
+
+    event = simulation.step() else continue
+    effect_times[event] = simulation.now
+    if edit timeline is some(rows) { rows.note_effect(event) }
   }
 }

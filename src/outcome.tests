@@ -32,7 +32,7 @@ test "the timeline shows the lanes open, shrink and close one by one" {
   var rng = random.new(each(1..=5))
   arrivals = swamped.arrivals(edit rng)
   cut = logged_by(arrivals, 20s)
-  snapshots = simulate_sale(arrivals, cut, swamped_with_cut(cut), 5s, rng).snapshots
+  snapshots = simulate_sale(arrivals, swamped_with_cut(cut), 5s, rng).snapshots
 
   var open_lanes = snapshots.map(snapshot => snapshot.open_lanes)
   open_lanes.dedup()
@@ -54,7 +54,7 @@ test "the parked count falls as workers report, and not only when their lanes cl
   cut = logged_by(arrivals, 20s)
 
   // A lane drains what's parked for it in a few seconds, so this looks every second.
-  snapshots = simulate_sale(arrivals, cut, swamped_with_cut(cut), 1s, rng).snapshots
+  snapshots = simulate_sale(arrivals, swamped_with_cut(cut), 1s, rng).snapshots
   stretches = snapshots.chunks_by(snapshot => snapshot.open_lanes)
   expect stretches.any(rows => not rows.map(snapshot => snapshot.parked_count).is_sorted())
 }
@@ -75,7 +75,9 @@ fn plain_snapshot(cluster: Cluster, live: Live, arrivals: [Arrival], now: Durati
   }
 }
 
-fn plain_summary(delays: [Duration]) -> Summary {
+fn plain_summary(delays: [Duration]) -> Summary? {
+  if delays.is_empty() { return none }
+
   Summary {
     event_count: delays.size,
     median: plain_percentile(delays, 50),
@@ -118,7 +120,7 @@ test "with many cuts, the timeline has the rows that a plain observer would take
 
 // Returns the rows.
 fn check_timeline(arrivals: [Arrival], setup: Setup, rng: Rng) -> List<Snapshot> {
-  outcome = simulate_sale(arrivals, 0, setup, 3s, rng)
+  outcome = simulate_sale(arrivals, setup, 3s, rng)
   var simulation = Simulation.new(arrivals, setup, rng)
   var rows = List.filled(1, Snapshot { at: 0s, live_lag: 0s }), cuts = List<Cut>()
   while not simulation.is_over() {
@@ -157,10 +159,24 @@ test "the delays and counts are those that a plain observer would measure" {
   var rng = random.new(each(1..=2))
   arrivals = swamped.arrivals(edit rng)
   cut = logged_by(arrivals, 15s)
-  setup = each(swamped_with_cut(cut), Setup { ..swamped_with_cut(cut), plan: none })
-  outcome = simulate_sale(arrivals, cut, setup, 1h, rng)
+  setup = swamped_with_cut(cut)
+  outcome = simulate_sale(arrivals, setup, 1h, rng)
 
   var simulation = Simulation.new(arrivals, setup, rng)
+  expect outcome.delays == watch_delays(edit simulation, arrivals, cut)
+  expect outcome.delays.old_orders is not none and outcome.delays.new_orders is not none
+  expect outcome.effect_count == 2000
+  expect outcome.cuts.map(made => made.backlog) == simulation.cluster.live.backlogs
+  expect outcome.share == simulation.cluster.store.share
+  expect outcome.fault_counts == simulation.fault_counts
+
+  var uncut = Simulation.new(arrivals, Setup { ..setup, cut_rule: none }, rng)
+  expect one_lane_delays(arrivals, setup, cut, rng) == watch_delays(edit uncut, arrivals, cut)
+  expect uncut.cluster.store.orders.effects.size == 2000
+}
+
+// Runs to the end. The orders that began before `cut` are old.
+fn watch_delays(edit simulation: Simulation, arrivals: [Arrival], cut: Position) -> Delays {
   var old_delays = List<Duration>(), new_delays = List<Duration>()
   while not simulation.is_over() {
     simulation.step()
@@ -172,43 +188,42 @@ test "the delays and counts are those that a plain observer would measure" {
     }
   }
 
-  expect outcome.delays.old_orders == plain_summary(old_delays)
-  expect outcome.delays.new_orders == plain_summary(new_delays)
-  expect outcome.delays.all_orders == plain_summary(old_delays + new_delays)
-  expect outcome.effect_count == 2000
-  expect outcome.cuts.map(made => made.backlog) == simulation.cluster.live.backlogs
-  expect outcome.share == simulation.cluster.store.share
-  expect outcome.fault_counts == simulation.fault_counts
+  Delays {
+    old_orders: plain_summary(old_delays),
+    new_orders: plain_summary(new_delays),
+    all_orders: plain_summary(old_delays + new_delays),
+  }
 }
 
 test "the last cut divides old orders from new, and with no cut all are new" {
   var rng = random.new(1)
   arrivals = swamped.arrivals(edit rng)
   setup = swamped_with_max_lag(5s)
-  outcome = simulate_sale(arrivals, none, setup, 1h, rng)
+  outcome = simulate_sale(arrivals, setup, 1h, rng)
   expect outcome.cuts.size > 1 and outcome.dividing_cut == outcome.cuts.last()?.backlog.cut
-  expect outcome.delays == simulate_sale(arrivals, outcome.dividing_cut, setup, 1h, rng).delays
 
-  uncut = simulate_sale(arrivals, none, Setup { ..setup, lag_rule: none }, 1h, rng).delays
+  var simulation = Simulation.new(arrivals, setup, rng)
+  expect outcome.delays == watch_delays(edit simulation, arrivals, outcome.dividing_cut)
+
+  uncut = simulate_sale(arrivals, Setup { ..setup, cut_rule: none }, 1h, rng).delays
   expect uncut.old_orders is none and uncut.new_orders == uncut.all_orders
 }
 
-test "a lull has a row at each interval, with nothing waiting" {
-  arrivals = [
-    Arrival { at: 0s, event: Event { order: 0, number: 1 } },
-    Arrival { at: 10h + 1m, event: Event { order: 0, number: 2 } },
-  ]
-  outcome = simulate_sale(arrivals, 1, swamped_with_cut(1), 1h, random.new(1))
-  expect outcome.snapshots == List.filled_by(11, hour => Snapshot { at: hour * 1h, live_lag: 0s })
-}
-
 // The order's second event takes effect less than a minute after it arrives, and ends the run.
-fn run_with_lull(lull: Duration, interval: Interval?) -> Outcome {
-  arrivals = [
+fn order_with_lull(lull: Duration) -> List<Arrival> {
+  [
     Arrival { at: 0s, event: Event { order: 0, number: 1 } },
     Arrival { at: lull, event: Event { order: 0, number: 2 } },
   ]
-  simulate_sale(arrivals, 1, no_cuts(), interval, random.new(1))
+}
+
+test "a lull has a row at each interval, with nothing waiting" {
+  outcome = simulate_sale(order_with_lull(10h + 1m), swamped_with_cut(1), 1h, random.new(1))
+  expect outcome.snapshots == List.filled_by(11, hour => Snapshot { at: hour * 1h, live_lag: 0s })
+}
+
+fn run_with_lull(lull: Duration, interval: Interval) -> Outcome {
+  simulate_sale(order_with_lull(lull), no_cuts(), interval, random.new(1))
 }
 
 test "a timeline may have 1,000,000 rows and no more, whatever its interval" {
@@ -217,9 +232,9 @@ test "a timeline may have 1,000,000 rows and no more, whatever its interval" {
   expect run_with_lull(1_000_000 * interval, interval) fails TooManyRows {}
 }
 
-test "a run with no timeline keeps no rows, however long it lasts" {
-  outcome = run_with_lull(100 * 8760h, none)
-  expect outcome.effect_count == 2 and outcome.snapshots.is_empty()
+test "the run with one lane is never refused, however long it lasts" {
+  measured = one_lane_delays(order_with_lull(100 * 8760h), no_cuts(), 1, random.new(1))
+  expect measured.all_orders?.event_count == 2
 }
 
 test "a cut's two rows count toward the limit" {
@@ -228,9 +243,9 @@ test "a cut's two rows count toward the limit" {
 
   // That's 999,997 rows at intervals, two at the cut and one when the lane closes.
   fitting = [Arrival { at: 999_996h, event: Event { order: 0, number: 1 } }]
-  outcome = simulate_sale(fitting, 0, setup, 1h, random.new(1))
+  outcome = simulate_sale(fitting, setup, 1h, random.new(1))
   expect outcome.snapshots.size == 1_000_000 and outcome.cuts.size == 1
 
   too_long = [Arrival { ..fitting[0], at: 999_997h }]
-  expect simulate_sale(too_long, 0, setup, 1h, random.new(1)) fails TooManyRows {}
+  expect simulate_sale(too_long, setup, 1h, random.new(1)) fails TooManyRows {}
 }

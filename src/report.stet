@@ -1,22 +1,20 @@
 // Words and lays out what the command prints.
 import unicode
-import ./delays { Summary }
+import ./delays { Delays, Summary }
 import ./outcome { Outcome }
 import ./sale { Sale }
+import ./simulation { CutRule }
 import ./sweeper { LogSize, Overdue }
 import ./timeline { Cut, Snapshot }
 
 const bar_width = 30
 
-// What decided when to cut.
-pub type Trigger = plan | lag
-
-// `single` is the same sale with one consumer and no split.
-pub fn render(sale: Sale, split: Outcome, single: Outcome, trigger: Trigger) -> Text {
-  var sections: List<Text> = [describe_sale(sale, split, trigger)]
-  if trigger is :lag and not split.cuts.is_empty() { sections.push(cut_table(split.cuts)) }
+// `split` is the run that followed the rule, and `one_lane` is of the same sale with no cuts.
+pub fn render(sale: Sale, rule: CutRule, split: Outcome, one_lane: Delays) -> Text {
+  var sections: List<Text> = [describe_sale(sale, rule, split)]
+  if rule is :on_lag(_) and not split.cuts.is_empty() { sections.push(cut_table(split.cuts)) }
   sections.push(timeline_table(split.snapshots))
-  sections.push(delay_table(split, single, trigger))
+  sections.push(delay_table(rule, split.delays, one_lane))
   sections.push(
     describe_faults(split)
       + (split.log_size.map(describe_log_size) else "")
@@ -38,24 +36,24 @@ fn short_duration(duration: Duration) -> Text {
   "{seconds / 3600}h {(seconds / 60 % 60).zero_pad(2)}m"
 }
 
-fn describe_sale(sale: Sale, split: Outcome, trigger: Trigger) -> Text {
+fn describe_sale(sale: Sale, rule: CutRule, split: Outcome) -> Text {
   orders = (sale.rush_orders + sale.calm_orders).with_noun("order", "orders")
   events = split.effect_count.with_noun("event", "events")
   opening = "{orders}: {events} took effect, each once and in sequence.\n"
 
   backlog = split.cuts.first()?.backlog
-    else return opening + match trigger {
-      :plan => "Nothing before the cut was waiting, so the log wasn't split.\n"
-      :lag if split.has_reached_max_lag =>
+    else return opening + match rule {
+      :planned(_) => "Nothing before the cut was waiting, so the log wasn't split.\n"
+      :on_lag(_) if split.has_reached_max_lag =>
         "The live lag reached --max-lag only while the live lane was down, "
           + "so the log wasn't split.\n"
-      :lag => "The live lag never reached --max-lag, so the log wasn't split.\n"
+      :on_lag(_) => "The live lag never reached --max-lag, so the log wasn't split.\n"
     }
 
-  handed_over = match trigger {
-    :plan => "skipped from position {backlog.start.with_commas()} to the cut at "
+  handed_over = match rule {
+    :planned(_) => "skipped from position {backlog.start.with_commas()} to the cut at "
       + "{backlog.cut.with_commas()}, and left that"
-    :lag => {
+    :on_lag(_) => {
       cuts = split.cuts.size.with_noun("cut", "cuts")
       entry_count = split.cuts.sum(made => made.backlog.cut - made.backlog.start)
       "made {cuts}, and left {entry_count.with_noun("entry", "entries")}"
@@ -106,19 +104,19 @@ fn bar(mark: Str, count: Size, most: Size) -> Text {
   if count == 0 { "" } else { mark.repeat((count * bar_width).ceil_div(most)) }
 }
 
-fn delay_table(split: Outcome, single: Outcome, trigger: Trigger) -> Text {
+fn delay_table(rule: CutRule, split: Delays, one_lane: Delays) -> Text {
   var rows: List<List<Text>> = [
     ["Delays", "events", "median", "99%", "worst"],
-    delay_row("New orders, split", split.delays.new_orders),
-    delay_row("New orders, one lane", single.delays.new_orders),
-    delay_row("Old orders, split", split.delays.old_orders),
-    delay_row("Old orders, one lane", single.delays.old_orders),
+    delay_row("New orders, split", split.new_orders),
+    delay_row("New orders, one lane", one_lane.new_orders),
+    delay_row("Old orders, split", split.old_orders),
+    delay_row("Old orders, one lane", one_lane.old_orders),
   ]
 
   // Old and new move with the last cut, so only these rows compare fairly between runs.
-  if trigger is :lag {
-    rows.push(delay_row("All orders, split", split.delays.all_orders))
-    rows.push(delay_row("All orders, one lane", single.delays.all_orders))
+  if rule is :on_lag(_) {
+    rows.push(delay_row("All orders, split", split.all_orders))
+    rows.push(delay_row("All orders, one lane", one_lane.all_orders))
   }
 
   unicode.format_table(rows, [:left, :right, :right, :right, :right])

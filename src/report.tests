@@ -1,8 +1,7 @@
 // No two figures here are the same, so one that's printed in another's place is seen.
-import ./delays { Delays }
 import ./log { Backlog }
 import ./share { Share }
-import ./simulation { FaultCounts }
+import ./simulation { FaultCounts, Plan }
 import ./timeline { Cut }
 
 const sample_sale = Sale {
@@ -47,24 +46,17 @@ fn split_run() -> Outcome {
   }
 }
 
-fn single_run() -> Outcome {
-  Outcome {
-    delays: Delays {
-      new_orders: Summary { event_count: 1901, median: 3h + 38m, p99: 4h + 5m, worst: 4h + 7m },
-      old_orders: Summary { event_count: 3037, median: 2h + 33m, p99: 4h + 16m, worst: 4h + 19m },
-      all_orders: Summary { event_count: 4937, median: 2h + 51m, p99: 4h + 12m, worst: 4h + 18m },
-    },
-    dividing_cut: 3779,
-    snapshots: [Snapshot { at: 9h, live_lag: 8h }],
-    effect_count: 4938,
-    cuts: [],
-    share: share_after(40, 0),
-    fault_counts: FaultCounts { lost: 7, repeated: 8, late: 9, crashes: 10 },
-  }
+const one_lane = Delays {
+  new_orders: Summary { event_count: 1901, median: 3h + 38m, p99: 4h + 5m, worst: 4h + 7m },
+  old_orders: Summary { event_count: 3037, median: 2h + 33m, p99: 4h + 16m, worst: 4h + 19m },
+  all_orders: Summary { event_count: 4937, median: 2h + 51m, p99: 4h + 12m, worst: 4h + 18m },
 }
 
+const planned = CutRule.planned(Plan { at: 2h, cut: 3779 })
+const on_lag = CutRule.on_lag(7m)
+
 test "each figure is printed in its own place, from the run that it describes" {
-  expect render(sample_sale, split_run(), single_run(), :plan) == """
+  expect render(sample_sale, planned, split_run(), one_lane) == """
     1,234 orders: 4,936 events took effect, each once and in sequence.
     The live lane skipped from position 1,111 to the cut at 3,777, and left that to 3 catch-up workers.
     Catch-up work got 1,200 of the 4,000 turns that both sides wanted. Its share is 30%.
@@ -88,7 +80,7 @@ test "each figure is printed in its own place, from the run that it describes" {
 test "a run that cut on its lag lists its cuts, adds up their entries, and ends with all orders" {
   second = Cut { at: 12h + 7s, backlog: Backlog { start: 9000, cut: 10_500, lane_count: 3 } }
   split = Outcome { ..split_run(), cuts: split_run().cuts + [second] }
-  expect render(sample_sale, split, single_run(), :lag) == """
+  expect render(sample_sale, on_lag, split, one_lane) == """
     1,234 orders: 4,936 events took effect, each once and in sequence.
     The live lane made 2 cuts, and left 4,166 entries to 3 catch-up workers.
     Catch-up work got 1,200 of the 4,000 turns that both sides wanted. Its share is 30%.
@@ -115,21 +107,19 @@ test "a run that cut on its lag lists its cuts, adds up their entries, and ends 
     """
 }
 
-test "the log's size is the last line, from the run with the split" {
-  trigger = each(Trigger.plan, Trigger.lag)
+test "the log's size is the last line" {
+  rule = each(planned, on_lag)
   split = Outcome { ..split_run(), log_size: LogSize { most_held: 2345, entry_count: 5067 } }
-  single = Outcome { ..single_run(), log_size: LogSize { most_held: 4111, entry_count: 5068 } }
-  expect render(sample_sale, split, single, trigger)
-    == render(sample_sale, split_run(), single_run(), trigger)
+  expect render(sample_sale, rule, split, one_lane)
+    == render(sample_sale, rule, split_run(), one_lane)
       + "The log held at most 2,345 entries at once, of 5,067 in all.\n"
 }
 
-test "a warning follows the log's size, from the run with the split" {
+test "a warning follows the log's size" {
   sized = Outcome { ..split_run(), log_size: LogSize { most_held: 2345, entry_count: 5067 } }
   split = Outcome { ..sized, overdue: Overdue { entry_count: 1789, greatest_age: 41m + 3s } }
-  single = Outcome { ..single_run(), overdue: Overdue { entry_count: 3456, greatest_age: 5h } }
-  expect render(sample_sale, split, single, :plan)
-    == render(sample_sale, sized, single, :plan)
+  expect render(sample_sale, planned, split, one_lane)
+    == render(sample_sale, planned, sized, one_lane)
       + "It kept 1,789 entries past --retention, up to an age of 41m 03s. "
       + "Dropping on time could lose events.\n"
 }

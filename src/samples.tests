@@ -3,7 +3,7 @@ import random { Rng }
 import ./events { Event }
 import ./log { LaneCount, Position }
 import ./sale { Arrival, Percent, Sale, logged_by, random_duration }
-import ./simulation { Faults, LagRule, MaxLag, Plan, Setup }
+import ./simulation { Faults, MaxLag, Plan, Setup }
 
 pub const tiny_sale = Sale {
   rush: 1s,
@@ -44,7 +44,7 @@ pub fn RoughFaults.faults(self) -> Faults {
 
 // The store is slow enough for a tiny sale to swamp it. The other setups build on this one.
 pub fn no_cuts(faults: Faults = Faults {}) -> Setup {
-  Setup { capacity: 10, share: 50, faults, plan: none }
+  Setup { capacity: 10, share: 50, faults, lane_count: 1, cut_rule: none }
 }
 
 pub fn one_cut(
@@ -53,11 +53,11 @@ pub fn one_cut(
   lane_count: LaneCount,
   faults: Faults = Faults {},
 ) -> Setup {
-  Setup { ..no_cuts(faults), plan: Plan { at, cut, lane_count } }
+  Setup { ..no_cuts(faults), lane_count, cut_rule: :planned(Plan { at, cut }) }
 }
 
 pub fn cuts_on_lag(max_lag: MaxLag, lane_count: LaneCount, faults: Faults = Faults {}) -> Setup {
-  Setup { ..no_cuts(faults), lag_rule: LagRule { max_lag, lane_count } }
+  Setup { ..no_cuts(faults), lane_count, cut_rule: :on_lag(max_lag) }
 }
 
 // Cuts once, many times or never.

@@ -1,6 +1,6 @@
 // Drives a cluster through a sale on a simulated clock, over a network that delays, loses and
 // repeats messages, while nodes crash. The same seed gives the same run.
-part lagging
+part cut_rule, lagging
 
 import random { Rng }
 import ./cluster { Cluster }
@@ -40,20 +40,12 @@ pub data Faults {
   crashes: CrashCount = 0,
 }
 
-// The log has to reach `cut` by `at`.
-pub data Plan { at: Duration, cut: Position, lane_count: LaneCount }
-
-pub type MaxLag = Duration where 1s <= it <= 8760h, "must be from 1s to 8760h, which is a year"
-
-// Cuts after the log's newest entry, whenever the live lane is this far behind.
-pub data LagRule { max_lag: MaxLag, lane_count: LaneCount }
-
 pub data Setup {
   capacity: Capacity,
   share: SharePercent,
   faults: Faults,
-  plan: Plan?,
-  lag_rule: LagRule? = none,
+  lane_count: LaneCount,  // How many catch-up lanes share a cut's backlog.
+  cut_rule: CutRule?,     // With none, the live lane is the only lane.
   retention: Retention? = none,
 }
 
@@ -75,7 +67,7 @@ pub type Simulation {
   setup: Setup,
   rng: Rng,
   agenda: Heap<Appointment> = Heap(),
-  pending_plan: Plan?,
+  is_plan_done: Bool = false,
   routed_count: Size = 0,  // Messages with lower ids have been lost or put on the agenda.
   next_turn_at: Duration = 0s,
   is_turn_booked: Bool = false,
@@ -149,7 +141,6 @@ pub fn Simulation.new(arrivals: [Arrival], setup: Setup, take rng: Rng) -> Simul
     arrivals,
     setup,
     rng,
-    pending_plan: setup.plan,
     crash_points: crash_points.sorted().reversed(),
   }
 
@@ -224,26 +215,11 @@ fn Simulation.running_consumers(self) -> List<Consumer> {
   consumers
 }
 
-// Returns how long the live lane's oldest unsettled entry has been in the log.
-pub fn live_lag(cluster: Cluster, arrivals: [Arrival], now: Duration) -> Duration {
-  oldest = cluster.live.window.checkpoint()
-  if oldest < cluster.log.size { now - arrivals[oldest].at } else { 0s }
-}
-
 fn Simulation.tick(edit self) {
   proved require if @arrivals.get(@cluster.log.size) is some(arrival) { @now < arrival.at }
   claim @will_tick_in_time()
 
-  if @pending_plan is some(plan) and @now >= plan.at and @is_up(:consumer(:live)) {
-    @cluster.split(plan.cut, plan.lane_count)
-    @pending_plan = none
-  }
-
-  if @setup.lag_rule is some(rule) and live_lag(@cluster, @arrivals, @now) >= rule.max_lag {
-    @has_reached_max_lag = true
-    if @is_up(:consumer(:live)) { @cluster.split(@cluster.log.size, rule.lane_count) }
-  }
-
+  @cut_if_due()
   for consumer in @running_consumers() {
     if @is_up(:consumer(consumer)) { @cluster.wake(consumer, @now) }
   }

@@ -465,7 +465,7 @@ fn Simulation.watch_ages(edit self) -> List<Duration> {
 }
 
 fn report_lines(outcome: Outcome) -> List<Text> {
-  report.render(tiny_sale, outcome, outcome, :lag).lines().map(line => "{line}")
+  report.render(tiny_sale, :on_lag(1s), outcome, outcome.delays).lines().map(line => "{line}")
 }
 
 test "the report warns exactly when an entry was kept past the retention, through any faults" (
@@ -484,7 +484,7 @@ test "the report warns exactly when an entry was kept past the retention, throug
   for age in [1s, ages[ages.size / 2], oldest - 1us, oldest] {
     retention = Retention.of(age) else continue
     kept_count = ages.count(other => other > retention)
-    outcome = simulate_sale(arrivals, none, Setup { ..setup, retention }, 1h, rng)
+    outcome = simulate_sale(arrivals, Setup { ..setup, retention }, 1h, rng)
     expect outcome.overdue.entry_count == kept_count
     if kept_count > 0 { expect outcome.overdue.greatest_age == oldest }
 
@@ -577,10 +577,10 @@ fn check_lag_sentence(arrivals: [Arrival], faults: Faults, rng: Rng) -> Bool {
   var uncut = Simulation.new(arrivals, no_cuts(faults), rng)
   greatest = MaxLag.of(uncut.watch_lag()) else return false
 
-  under = simulate_sale(arrivals, none, cuts_on_lag(greatest + 1us, 1, faults), 1h, rng)
+  under = simulate_sale(arrivals, cuts_on_lag(greatest + 1us, 1, faults), 1h, rng)
   expect report_lines(under)[1] == "The live lag never reached --max-lag, so the log wasn't split."
 
-  reached = simulate_sale(arrivals, none, cuts_on_lag(greatest, 1, faults), 1h, rng)
+  reached = simulate_sale(arrivals, cuts_on_lag(greatest, 1, faults), 1h, rng)
   opening = if reached.cuts.is_empty() {
     "The live lag reached --max-lag only while the live lane was down, so the log wasn't split."
   } else {
