@@ -125,26 +125,27 @@ pub fn Cluster.append(edit self, event: Event) {
   @log.push(event)
 }
 
-// Whether a consumer has yet to read the entry, or would read it again after a crash.
-fn Cluster.is_needed(self, position: Position) -> Bool {
-  if position >= @live.window.checkpoint() { return true }
+// Returns the consumer that has yet to read the entry, or would read it again after a crash.
+fn Cluster.needed_by(self, position: Position) -> Consumer? {
+  if position >= @live.window.checkpoint() { return :live }
 
-  round = @live.round_that_skipped(position) else return false
+  round = try @live.round_that_skipped(position)
   lane = @live.backlogs[round].lane_of(@log[position].order)
-  not @workers[lane].is_past(round, position)
+  if @workers[lane].is_past(round, position) { none } else { :worker(lane) }
 }
 
-// Has the log drop an entry. If a consumer still needs it, that could lose its event, so the log
-// keeps it and this returns false.
-pub fn Cluster.drop(edit self, position: Position) -> Bool {
+pub type DropResult = dropped | kept_for(Consumer)
+
+// Has the log drop an entry, unless a consumer still needs it, since that could lose its event.
+pub fn Cluster.drop(edit self, position: Position) -> DropResult {
   claim every other: Int {
-    @dropped.has(other) == ((old @dropped).has(other) or (result and other == position))
+    @dropped.has(other) == ((old @dropped).has(other) or (result is :dropped and other == position))
   }
 
-  if @is_needed(position) { return false }
+  if @needed_by(position) is some(consumer) { return :kept_for(consumer) }
 
   @dropped.add(position)
-  true
+  :dropped
 }
 
 // Tells the live lane to cut the log. If that leaves a backlog, it starts a worker for each lane

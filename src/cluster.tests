@@ -135,7 +135,7 @@ test "word that a lane closed doesn't retire the worker that a later cut gave it
 fn Rig.drop_all(edit self) -> List<Position> {
   var held = List<Position>()
   for position in 0..@cluster.log.size {
-    if not @cluster.drop(position) { held.push(position) }
+    if @cluster.drop(position) is :kept_for(_) { held.push(position) }
     expect @cluster.dropped.has(position) != held.has(position)
   }
 
@@ -144,7 +144,7 @@ fn Rig.drop_all(edit self) -> List<Position> {
 
 test "the log keeps an entry that's in hand, since a crash would have it read again" {
   var rig = rig_with([event(0, 1), event(1, 1)])
-  expect rig.drop_all() == [0, 1]
+  expect rig.drop_all() == [0, 1] and rig.cluster.drop(0) == :kept_for(:live)
 
   rig.run(10, message => message is :apply(_, _))
   expect rig.cluster.live.window.slots.size == 2 and rig.drop_all() == [0, 1]
@@ -160,6 +160,7 @@ test "the log keeps a stuck worker's backlog, but not another lane's or what was
   rig.cluster.split(3, 2)
   rig.run(30, message => message.recipient() == :consumer(:worker(0)))
   expect rig.cluster.live.lanes[0].parked == [event(0, 2)] and rig.drop_all() == [0, 2]
+  expect rig.cluster.drop(2) == :kept_for(:worker(0))
 
   rig.run(100, _ => false)
   expect rig.cluster.is_caught_up() and rig.effects().size == 5 and rig.drop_all().is_empty()

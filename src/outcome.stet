@@ -3,10 +3,10 @@ import random { Rng }
 import ./delays { Delays }
 import ./events { Event }
 import ./log { Backlog, Position }
+import ./log_usage { LogUsage }
 import ./sale { Arrival, are_oldest_first, arrive_in_sequence }
 import ./share { Share }
 import ./simulation { CutRule, FaultCounts, Setup, Simulation }
-import ./sweeper { LogSize, Overdue }
 import ./timeline { Cut, Interval, Snapshot, Timeline }
 
 pub data Outcome {
@@ -18,8 +18,7 @@ pub data Outcome {
   effect_count: Size,
   share: Share,
   fault_counts: FaultCounts,
-  log_size: LogSize? = none,  // Only a run with a retention has one.
-  overdue: Overdue = Overdue {},
+  log_usage: LogUsage? = none,  // Only a run with a retention has one.
 }
 
 pub fn simulate_sale(
@@ -45,8 +44,7 @@ pub fn simulate_sale(
     effect_count: cluster.store.orders.effects.size,
     share: cluster.store.share,
     fault_counts: simulation.fault_counts,
-    log_size: simulation.sweeper?.log_size,
-    overdue: simulation.sweeper?.overdue else Overdue {},
+    log_usage: simulation.sweeper?.usage,
   }
 }
 

@@ -1,10 +1,10 @@
 // Words and lays out what the command prints.
 import unicode
 import ./delays { Delays, Summary }
+import ./log_usage { LogUsage }
 import ./outcome { Outcome }
 import ./sale { Sale }
 import ./simulation { CutRule }
-import ./sweeper { LogSize, Overdue }
 import ./timeline { Cut, Snapshot }
 
 const bar_width = 30
@@ -15,11 +15,7 @@ pub fn render(sale: Sale, rule: CutRule, split: Outcome, one_lane: Delays) -> Te
   if rule is :on_lag(_) and not split.cuts.is_empty() { sections.push(cut_table(split.cuts)) }
   sections.push(timeline_table(split.snapshots))
   sections.push(delay_table(rule, split.delays, one_lane))
-  sections.push(
-    describe_faults(split)
-      + (split.log_size.map(describe_log_size) else "")
-      + warn_of_overdue(split.overdue)
-  )
+  sections.push(describe_faults(split) + (split.log_usage.map(describe_log_usage) else ""))
   sections.join("\n")
 }
 
@@ -140,16 +136,14 @@ fn describe_faults(split: Outcome) -> Text {
     + "and {counts.late.with_commas()} late messages.\n"
 }
 
-fn describe_log_size(size: LogSize) -> Text {
-  "The log held at most {size.most_held.with_noun("entry", "entries")} at once, "
-    + "of {size.entry_count.with_commas()} in all.\n"
-}
+fn describe_log_usage(usage: LogUsage) -> Text {
+  size_line = "The log held at most {usage.most_held.with_noun("entry", "entries")} at once, "
+    + "of {usage.entry_count.with_commas()} in all.\n"
+  if usage.overdue_count == 0 { return size_line }
 
-fn warn_of_overdue(overdue: Overdue) -> Text {
-  if overdue.entry_count == 0 { return "" }
-
-  "It kept {overdue.entry_count.with_noun("entry", "entries")} past --retention, "
-    + "up to an age of {short_duration(overdue.greatest_age)}. "
+  size_line
+    + "It kept {usage.overdue_count.with_noun("entry", "entries")} past --retention, "
+    + "up to an age of {short_duration(usage.greatest_overdue_age)}. "
     + "Dropping on time could lose events.\n"
 }
 

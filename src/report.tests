@@ -107,17 +107,20 @@ test "a run that cut on its lag lists its cuts, adds up their entries, and ends 
     """
 }
 
+const sample_usage = LogUsage { entry_count: 5067, dropped_count: 4111, most_held: 2345 }
+
 test "the log's size is the last line" {
   rule = each(planned, on_lag)
-  split = Outcome { ..split_run(), log_size: LogSize { most_held: 2345, entry_count: 5067 } }
+  split = Outcome { ..split_run(), log_usage: sample_usage }
   expect render(sample_sale, rule, split, one_lane)
     == render(sample_sale, rule, split_run(), one_lane)
       + "The log held at most 2,345 entries at once, of 5,067 in all.\n"
 }
 
 test "a warning follows the log's size" {
-  sized = Outcome { ..split_run(), log_size: LogSize { most_held: 2345, entry_count: 5067 } }
-  split = Outcome { ..sized, overdue: Overdue { entry_count: 1789, greatest_age: 41m + 3s } }
+  sized = Outcome { ..split_run(), log_usage: sample_usage }
+  overdue = LogUsage { ..sample_usage, overdue_count: 1789, greatest_overdue_age: 41m + 3s }
+  split = Outcome { ..split_run(), log_usage: overdue }
   expect render(sample_sale, planned, split, one_lane)
     == render(sample_sale, planned, sized, one_lane)
       + "It kept 1,789 entries past --retention, up to an age of 41m 03s. "

@@ -157,7 +157,7 @@ pub fn Simulation.is_over(self) -> Bool {
 }
 
 // Moves the clock to the next thing that happens, and makes it happen. Returns the event that took
-// effect, if one did. This and `sweep` are inline because calling them slows every run.
+// effect, if one did. It's inline because calling it slows every run.
 pub inline fn Simulation.step(edit self) -> ignorable Event? {
   proved require @will_tick_in_time()
   claim @will_tick_in_time()
@@ -168,13 +168,12 @@ pub inline fn Simulation.step(edit self) -> ignorable Event? {
   appointment = @agenda.pop(is_sooner) else panic("there's always another tick")
   @now = appointment.at
   while @arrivals.get(@cluster.log.size) is some(arrival) and arrival.at <= @now {
-    // Nothing else has happened since the last step, so this is how the log stood at that time.
-    @sweep(arrival.at)
-    if edit @sweeper is some(sweeper) { sweeper.note_arrival() }
     @cluster.append(arrival.event)
   }
 
-  @sweep(@now)
+  // The log drops entries even while it's down.
+  if edit @sweeper is some(sweeper) { sweeper.follow_clock(edit @cluster, @arrivals, @now) }
+
   effect_count = @cluster.store.orders.effects.size
   match appointment.action {
     :tick => @tick()
@@ -182,7 +181,6 @@ pub inline fn Simulation.step(edit self) -> ignorable Event? {
     :deliver(id) => @deliver(id)
   }
 
-  @sweep(@now)  // The live lane may have got past more.
   @route_new_messages()
   @book_turn()
   @cluster.store.orders.effects.get(effect_count)
@@ -192,13 +190,6 @@ fn Simulation.book(edit self, at: Duration, action: Action) {
   proved require @now <= at
 
   @agenda.push(Appointment { at, action }, is_sooner)
-}
-
-// The log drops entries even while it's down.
-inline fn Simulation.sweep(edit self, time: Duration) {
-  proved require time <= @now
-
-  if edit @sweeper is some(sweeper) { sweeper.sweep(edit @cluster, @arrivals, time) }
 }
 
 fn Simulation.is_up(self, node: Node) -> Bool {
@@ -240,9 +231,8 @@ fn Simulation.deliver(edit self, id: MessageId) {
   recipient = @cluster.network.in_flight[id].recipient()
   if @is_up(recipient) { @cluster.deliver(id, @now) } else { @cluster.lose(id) }
 
-  // Only a message gets a worker past an entry.
-  if edit @sweeper is some(sweeper) and recipient is :consumer(:worker(lane)) {
-    sweeper.sweep_lane(edit @cluster, @arrivals, @now, lane)
+  if edit @sweeper is some(sweeper) and recipient is :consumer(consumer) {
+    sweeper.follow_consumer(edit @cluster, @arrivals, @now, consumer)
   }
 }
 

@@ -8,7 +8,6 @@ import ./samples {
   RoughFaults, cuts_on_lag, is_about, no_cuts, one_cut, orders_at_once, random_cuts, tiny_sale,
   usual_faults,
 }
-import ./sweeper { LogSize, Overdue }
 
 test "a sale ends with every event applied and the lanes rejoined, through any faults" (
   seed: Int,
@@ -446,7 +445,8 @@ test "the log holds exactly the entries that are young or still needed, through 
   }
 
   check_finished(simulation.cluster)
-  expect simulation.sweeper?.log_size == LogSize { most_held, entry_count: arrivals.size }
+  expect simulation.sweeper?.usage.most_held == most_held
+  expect simulation.sweeper?.usage.entry_count == arrivals.size
 }
 
 // Runs to the end, and returns how old each entry was when its consumer got past it.
@@ -485,8 +485,8 @@ test "the report warns exactly when an entry was kept past the retention, throug
     retention = Retention.of(age) else continue
     kept_count = ages.count(other => other > retention)
     outcome = simulate_sale(arrivals, Setup { ..setup, retention }, 1h, rng)
-    expect outcome.overdue.entry_count == kept_count
-    if kept_count > 0 { expect outcome.overdue.greatest_age == oldest }
+    expect outcome.log_usage?.overdue_count == kept_count
+    if kept_count > 0 { expect outcome.log_usage?.greatest_overdue_age == oldest }
 
     lines = report_lines(outcome)
     expect lines[lines.size - 1].starts_with(
@@ -534,7 +534,8 @@ test "an entry that's dropped just as another arrives goes first, even after a l
   var simulation = with_retention(arrivals, retention)
   while not simulation.is_over() { simulation.step() }
 
-  expect simulation.sweeper?.log_size == LogSize { most_held, entry_count: 2 }
+  expect simulation.sweeper?.usage.most_held == most_held
+  expect simulation.sweeper?.usage.entry_count == 2
 }
 
 test "the log drops entries while it's down, but not one that it has yet to hand out" {

@@ -1,23 +1,25 @@
-// Has the log drop each entry when it's old enough, or else as soon as its consumer is past it.
+// Has the log drop each entry as soon as it's old enough and its consumer is past it. Either may
+// come last, so the simulation calls the sweeper in two places:
+// - `follow_clock`, when time has passed and before anything else happens. What that drops was
+//   passed while it was young, so it's never overdue, however far the clock has jumped.
+// - `follow_consumer`, when a consumer has had a message, since nothing else gets it past an entry.
+//   What that drops was kept for the consumer until now.
+//
+// A cut needs no call. It only changes whom an entry is kept for, which `follow_clock` finds out
+// before any worker has had a message.
+import hint
 import ./cluster { Cluster }
 import ./log { LaneNumber, Position }
+import ./log_usage { LogUsage }
+import ./messages { Consumer }
 import ./sale { Arrival }
 
 pub type Retention = Duration where 1s <= it <= 8760h, "must be from 1s to 8760h, which is a year"
 
-// Both figures include repeats.
-pub data LogSize { most_held: Size = 0, entry_count: Size = 0 }
-
-// The entries that were older than the retention when their consumers got past them.
-pub data Overdue { entry_count: Size = 0, greatest_age: Duration = 0s }
-
 pub type Sweeper {
   pub readonly retention: Retention,
-  pub readonly log_size: LogSize = LogSize {},
-  pub readonly overdue: Overdue = Overdue {},
+  pub readonly usage: LogUsage = LogUsage {},
   pub readonly next: Position = 0,  // Each entry before this was dropped, or is kept for a worker.
-  dropped_count: Size = 0,
-  live_checkpoint: Position = 0,                   // As it was at the last sweep.
   kept: Map<LaneNumber, Deque<Position>> = Map(),  // Oldest first, as the worker reads them.
 }
   claim every _, positions in @kept {
@@ -26,54 +28,63 @@ pub type Sweeper {
 
 pub fn Sweeper.new(retention: Retention) -> Sweeper { Sweeper { retention } }
 
-// Counts an entry that's arriving. What's due by then has to have been dropped first.
-pub fn Sweeper.note_arrival(edit self) {
-  entry_count = @log_size.entry_count + 1
-  most_held = max(@log_size.most_held, entry_count - @dropped_count)
-  @log_size = LogSize { most_held, entry_count }
-}
-
-// Notes the age of an entry that its consumer has only just got past.
-fn Sweeper.note_passed(edit self, age: Duration) {
-  if age <= @retention { return }
-
-  @overdue.entry_count += 1
-  @overdue.greatest_age = max(@overdue.greatest_age, age)
-}
-
-// Goes through the entries that are old enough by this time, as far as the live lane has got. It
-// has to be called as soon as the live lane gets further.
-pub fn Sweeper.sweep(edit self, edit cluster: Cluster, arrivals: [Arrival], time: Duration) {
-  end = cluster.live.window.checkpoint()
-  while @next < end and time - arrivals[@next].at >= @retention {
-    if cluster.drop(@next) {
-      @dropped_count += 1
-
-      // One that was passed before it came of age wasn't kept, even if a lull has made it older.
-      if @next >= @live_checkpoint { @note_passed(time - arrivals[@next].at) }
-    } else {
-      backlog = cluster.live.backlogs.last() else panic("only a cut leaves an entry to a worker")
-      @kept.get_or_insert(backlog.lane_of(cluster.log[@next].order), Deque()).push_back(@next)
-    }
-
-    @next += 1
+// Counts the entries that have arrived since the last call, and drops those that have come of age.
+// It takes them in the order of their times, so as to find the most that the log held in between.
+pub fn Sweeper.follow_clock(edit self, edit cluster: Cluster, arrivals: [Arrival], now: Duration) {
+  claim every position in old @next..@next {
+    position < arrivals.size and now - arrivals[position].at >= @retention
   }
 
-  @live_checkpoint = end
+  claim every position: Int {
+    if cluster.dropped.has(position) {
+      (old cluster.dropped).has(position) or 0 <= position < @next
+    }
+  }
+
+  hint.no_inline()  // Or it would slow the runs that have no retention.
+  while arrivals.get(@usage.entry_count) is some(arrival) and arrival.at <= now {
+    @drop_old_entries(edit cluster, arrivals, arrival.at)
+    @usage.note_arrival()
+  }
+
+  @drop_old_entries(edit cluster, arrivals, now)
 }
 
-// Drops what was kept for this lane's worker, as far as that has got. It has to be called as soon
-// as the worker gets further.
-pub fn Sweeper.sweep_lane(
+// Drops what was kept for this consumer, as far as it has got.
+pub fn Sweeper.follow_consumer(
   edit self,
   edit cluster: Cluster,
   arrivals: [Arrival],
   now: Duration,
-  lane: LaneNumber,
+  consumer: Consumer,
 ) {
-  while @kept.get(lane)?.first() is some(position) and cluster.drop(position) {
-    @kept[lane].pop_front()
-    @dropped_count += 1
-    @note_passed(now - arrivals[position].at)
+  match consumer {
+    :live => while @is_next_old(arrivals, now) and cluster.drop(@next) is :dropped {
+      @usage.note_release(now - arrivals[@next].at, @retention)
+      @next += 1
+    }
+    :worker(lane) => {
+      edit positions = @kept.get(lane) else return
+      while positions.first() is some(position) and cluster.drop(position) is :dropped {
+        @usage.note_release(now - arrivals[position].at, @retention)
+        positions.pop_front()
+      }
+    }
+  }
+}
+
+fn Sweeper.is_next_old(self, arrivals: [Arrival], time: Duration) -> Bool {
+  @next < arrivals.size and time - arrivals[@next].at >= @retention
+}
+
+fn Sweeper.drop_old_entries(edit self, edit cluster: Cluster, arrivals: [Arrival], time: Duration) {
+  while @is_next_old(arrivals, time) {
+    match cluster.drop(@next) {
+      :dropped => @usage.note_drop()
+      :kept_for(:worker(lane)) => @kept.get_or_insert(lane, Deque()).push_back(@next)
+      :kept_for(:live) => return  // It needs all the later ones too.
+    }
+
+    @next += 1
   }
 }
