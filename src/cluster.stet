@@ -1,14 +1,18 @@
 // All of the nodes, and the network between them. Each method is one thing that can happen next,
-// and they can be called in any order. Nodes learn about each other only from messages, except
-// that the log is shown what the consumers have saved before it drops an entry.
+// and they can be called in any order. Nodes learn about each other only from messages, with two
+// exceptions:
+// - `split` tells the live lane where to cut, and starts the workers of the lanes that open.
+// - `drop` shows the log what the consumers have saved.
+//
+// Every step keeps the claims on Cluster true, and guarantees.stet says what follows from them.
 must only panic explicitly
+
+part guarantees
 
 import bitset { BitSet }
 import ./cutting { cut_is_sound, cut_keeps_what_was_true }
-import ./dropping {
-  finished_entry_took_effect, hands_out_nothing_dropped, spares_live_lane, spares_worker,
-}
-import ./events { Event, OrderId, Status }
+import ./dropping { hands_out_nothing_dropped, spares_live_lane, spares_worker }
+import ./events { Event, Status }
 import ./live { Live }
 import ./log { LaneCount, LaneNumber, Position, is_excerpt, is_in_sequence, read_batch }
 import ./messages { Consumer, Node, Report }
@@ -20,8 +24,8 @@ import ./readiness {
   oldest_may_be_parked, parking_keeps_sequence,
 }
 import ./safety {
-  Facts, are_cuts_sound, are_lanes_sound, closed_lanes_left_nothing, is_live_sound, is_log_done,
-  is_parked_done, is_skipped, is_true, is_worker_sound, parked_before,
+  Facts, are_cuts_sound, are_lanes_sound, closed_lanes_left_nothing, is_live_sound, is_true,
+  is_worker_sound,
 }
 import ./share { SharePercent }
 import ./store { Store }
@@ -37,40 +41,32 @@ pub type Cluster {
   pub readonly network: Network = Network.new(),
 }
   // These hold after every step. safety.stet explains them.
-  claim every _, message in @network.in_flight { is_true(message, facts(@log, @store, @live)) }
-  claim is_live_sound(@live.window, facts(@log, @store, @live))
-  claim are_cuts_sound(facts(@log, @store, @live))
-  claim are_lanes_sound(facts(@log, @store, @live))
+  claim every _, message in @network.in_flight { is_true(message, @facts()) }
+  claim is_live_sound(@live.window, @facts())
+  claim are_cuts_sound(@facts())
+  claim are_lanes_sound(@facts())
   claim @workers.size == @live.lanes.size
-  claim every lane, worker in @workers {
-    worker.lane == lane and is_worker_sound(worker, facts(@log, @store, @live))
-  }
+  claim every lane, worker in @workers { worker.lane == lane and is_worker_sound(worker, @facts()) }
 
   // Every event that a node or a message holds came from the log. See provenance.stet.
-  claim every _, message in @network.in_flight {
-    message_quotes_log(message, facts(@log, @store, @live))
-  }
+  claim every _, message in @network.in_flight { message_quotes_log(message, @facts()) }
   claim @store.holds_only(@log)
   claim @live.window.quotes(@log)
-  claim lanes_quote_log(facts(@log, @store, @live))
-  claim every worker in @workers { worker_quotes_log(worker, facts(@log, @store, @live)) }
+  claim lanes_quote_log(@facts())
+  claim every worker in @workers { worker_quotes_log(worker, @facts()) }
 
   // Only an order with a backlog is parked. See parking.stet.
   claim if is_in_sequence(@log) {
-    every _, message in @network.in_flight {
-      spares_new_orders(message, facts(@log, @store, @live))
-    }
+    every _, message in @network.in_flight { spares_new_orders(message, @facts()) }
   }
-  claim if is_in_sequence(@log) { are_parked_orders_old(facts(@log, @store, @live)) }
+  claim if is_in_sequence(@log) { are_parked_orders_old(@facts()) }
 
   // A worker comes to each event after its predecessor. See readiness.stet.
-  claim every _, message in @network.in_flight {
-    is_batch_assigned(message, facts(@log, @store, @live))
-  }
+  claim every _, message in @network.in_flight { is_batch_assigned(message, @facts()) }
   claim every worker in @workers { holds_only_assigned(worker) }
-  claim if is_in_sequence(@log) { is_parked_in_sequence(facts(@log, @store, @live)) }
+  claim if is_in_sequence(@log) { is_parked_in_sequence(@facts()) }
   claim if is_in_sequence(@log) {
-    every _, message in @network.in_flight { is_timely(message, facts(@log, @store, @live)) }
+    every _, message in @network.in_flight { is_timely(message, @facts()) }
   }
 
   // No consumer has yet to read an entry that was dropped. See dropping.stet.
@@ -109,8 +105,8 @@ pub type Cluster {
   // Each of these three says what it does to the store, and nothing else touches its queues.
   claim every method except [take_turn, deliver, crash] { identical(@store, old @store) }
 
-spec fn facts(log: [Event], store: Store, live: Live) -> Facts {
-  Facts { log, effects: store.orders.effects, backlogs: live.backlogs, lanes: live.lanes }
+spec fn Cluster.facts(self) -> Facts {
+  Facts { log: @log, effects: @store.orders.effects, backlogs: @live.backlogs, lanes: @live.lanes }
 }
 
 pub fn Cluster.new(share: SharePercent) -> Cluster {
@@ -156,16 +152,16 @@ pub fn Cluster.split(edit self, cut: Position, lane_count: LaneCount) {
   require @live.lanes.is_empty() or lane_count == @live.lanes.size
   claim @live.window.checkpoint() >= cut
 
-  spec before = facts(@log, @store, @live)
+  spec before = @facts()
   spec window = @live.window
   if not @live.split(cut, lane_count) { return }
 
   round = @live.backlogs.size - 1
-  proof cut_is_sound(before, facts(@log, @store, @live), @live.backlogs[round], window)
-  proof cut_keeps_what_was_true(before, facts(@log, @store, @live), @live.backlogs[round])
+  proof cut_is_sound(before, @facts(), @live.backlogs[round], window)
+  proof cut_keeps_what_was_true(before, @facts(), @live.backlogs[round])
 
   // Taking the messages in flight apart from the workers keeps the proof quick.
-  prove every _, message in @network.in_flight { is_true(message, facts(@log, @store, @live)) }
+  prove every _, message in @network.in_flight { is_true(message, @facts()) }
   @workers = List.filled_by(lane_count, lane => {
     if @live.lanes[lane].opened_in == round { Worker.new(lane, round) } else { @workers[lane] }
   })
@@ -177,11 +173,11 @@ pub fn Cluster.wake(edit self, consumer: Consumer, now: Duration) {
 
   match consumer {
     :live => {
-      proof oldest_is_safe_to_check(@live.window, facts(@log, @store, @live))
+      proof oldest_is_safe_to_check(@live.window, @facts())
       @network.send_all(@live.wake(now))
     }
     :worker(lane) => {
-      proof oldest_is_ready(@workers[lane], facts(@log, @store, @live))
+      proof oldest_is_ready(@workers[lane], @facts())
       @network.send_all(@workers[lane].wake(now))
     }
   }
@@ -193,7 +189,7 @@ pub fn Cluster.take_turn(edit self) {
   answers = @store.take_turn()
 
   // A turn only adds an effect, so what was true still is.
-  prove every _, other in @network.in_flight { is_true(other, facts(@log, @store, @live)) }
+  prove every _, other in @network.in_flight { is_true(other, @facts()) }
   @network.send_all(answers)
 }
 
@@ -211,7 +207,7 @@ pub fn Cluster.deliver(edit self, id: MessageId, now: Duration) {
       batch = read_batch(@log, fetch, @dropped)
 
       // The log answers for the round that was asked about.
-      prove is_true(:batch(consumer, batch), facts(@log, @store, @live))
+      prove is_true(:batch(consumer, batch), @facts())
       @network.send(:batch(consumer, batch))
     }
     :check(event) => @network.send(@store.verdict(:live, event))
@@ -227,7 +223,7 @@ pub fn Cluster.deliver(edit self, id: MessageId, now: Duration) {
     :verdict(:live, event, status) => @deliver_live_verdict(event, status)
     :join(lane) => if @live.on_join(lane) is some(answer) {
       // The lane had finished all of its earlier work when it last opened.
-      prove is_true(answer, facts(@log, @store, @live))
+      prove is_true(answer, @facts())
       @network.send(answer)
     }
     :report(lane, report) => @deliver_report(lane, report)
@@ -235,17 +231,17 @@ pub fn Cluster.deliver(edit self, id: MessageId, now: Duration) {
     :assign(work) => @workers[work.assignment.lane].on_assign(work)
     :batch(:worker(lane), batch) => {
       @workers[lane].on_batch(batch, now)
-      prove is_worker_sound(@workers[lane], facts(@log, @store, @live))
+      prove is_worker_sound(@workers[lane], @facts())
       prove spares_worker(@dropped, @workers[lane], @log, @live.backlogs)
     }
     :verdict(:worker(lane), event, status) => {
       @workers[lane].on_verdict(event, status)
-      prove is_worker_sound(@workers[lane], facts(@log, @store, @live))
+      prove is_worker_sound(@workers[lane], @facts())
       prove spares_worker(@dropped, @workers[lane], @log, @live.backlogs)
     }
     :parked(lane, batch) => {
       @workers[lane].on_parked(batch, now)
-      prove is_worker_sound(@workers[lane], facts(@log, @store, @live))
+      prove is_worker_sound(@workers[lane], @facts())
       prove spares_worker(@dropped, @workers[lane], @log, @live.backlogs)
     }
     :close(lane, round) => @workers[lane].on_close(round)
@@ -256,49 +252,45 @@ pub fn Cluster.deliver(edit self, id: MessageId, now: Duration) {
 
 // These two change a lane, and their proofs are far quicker apart from the other messages'.
 fn Cluster.deliver_live_verdict(edit self, event: Event, status: Status) {
-  proved require is_true(:verdict(:live, event, status), facts(@log, @store, @live))
+  proved require is_true(:verdict(:live, event, status), @facts())
   proved require if is_in_sequence(@log) {
-    spares_new_orders(:verdict(:live, event, status), facts(@log, @store, @live))
+    spares_new_orders(:verdict(:live, event, status), @facts())
   }
 
-  spec before = facts(@log, @store, @live)
+  spec before = @facts()
   proof oldest_may_be_parked(@live.window, before, event)
   @live.on_verdict(event, status)
   prove spares_live_lane(@dropped, @live.window)
 
   // Parking only adds to a lane, so what was true of it still is.
-  prove every _, other in @network.in_flight { is_true(other, facts(@log, @store, @live)) }
-  prove if is_in_sequence(@log) { is_parked_in_sequence(facts(@log, @store, @live)) } by {
-    parking_keeps_sequence(before, facts(@log, @store, @live), event)
+  prove every _, other in @network.in_flight { is_true(other, @facts()) }
+  prove if is_in_sequence(@log) { is_parked_in_sequence(@facts()) } by {
+    parking_keeps_sequence(before, @facts(), event)
   }
 
-  prove are_cuts_sound(facts(@log, @store, @live))
-  prove are_lanes_sound(facts(@log, @store, @live))
-  prove is_live_sound(@live.window, facts(@log, @store, @live))
-  prove every _, other in @network.in_flight {
-    message_quotes_log(other, facts(@log, @store, @live))
-  }
+  prove are_cuts_sound(@facts())
+  prove are_lanes_sound(@facts())
+  prove is_live_sound(@live.window, @facts())
+  prove every _, other in @network.in_flight { message_quotes_log(other, @facts()) }
 
-  prove every worker in @workers { is_worker_sound(worker, facts(@log, @store, @live)) }
+  prove every worker in @workers { is_worker_sound(worker, @facts()) }
 }
 
 fn Cluster.deliver_report(edit self, lane: LaneNumber, report: Report) {
-  proved require is_true(:report(lane, report), facts(@log, @store, @live))
+  proved require is_true(:report(lane, report), @facts())
 
   answer = @live.on_report(lane, report)
 
   // Taking the messages in flight apart from the answer keeps the proof quick.
-  prove message_quotes_log(answer, facts(@log, @store, @live))
-  prove is_true(answer, facts(@log, @store, @live))
-  prove every _, other in @network.in_flight { is_true(other, facts(@log, @store, @live)) }
-  prove if is_in_sequence(@log) { is_parked_in_sequence(facts(@log, @store, @live)) }
-  prove are_cuts_sound(facts(@log, @store, @live))
-  prove is_live_sound(@live.window, facts(@log, @store, @live))
-  prove every _, other in @network.in_flight {
-    message_quotes_log(other, facts(@log, @store, @live))
-  }
+  prove message_quotes_log(answer, @facts())
+  prove is_true(answer, @facts())
+  prove every _, other in @network.in_flight { is_true(other, @facts()) }
+  prove if is_in_sequence(@log) { is_parked_in_sequence(@facts()) }
+  prove are_cuts_sound(@facts())
+  prove is_live_sound(@live.window, @facts())
+  prove every _, other in @network.in_flight { message_quotes_log(other, @facts()) }
 
-  prove every worker in @workers { is_worker_sound(worker, facts(@log, @store, @live)) }
+  prove every worker in @workers { is_worker_sound(worker, @facts()) }
   @network.send(answer)
 }
 
@@ -337,107 +329,8 @@ pub fn Cluster.is_caught_up(self) -> Bool {
   claim if result {
     every event in @log { @store.orders.effects.has(event) }
   } by {
-    closed_lanes_left_nothing(facts(@log, @store, @live))
+    closed_lanes_left_nothing(@facts())
   }
 
   @live.window.checkpoint() == @log.size and @workers.all(worker => worker.stage is :retired)
-}
-
-pub proof fn only_logged_events_take_effect(cluster: Cluster) {
-  claim every event in cluster.store.orders.effects { cluster.log.has(event) }
-}
-
-// A dropped entry's event has taken effect, or is in the live lane's own list of what it parked.
-pub proof fn dropping_loses_no_event(cluster: Cluster) {
-  claim every position, event in cluster.log {
-    if cluster.dropped.has(position) {
-      cluster.store.orders.effects.has(event)
-        or any lane in cluster.live.lanes { lane.parked.has(event) }
-    }
-  } by {
-    state = facts(cluster.log, cluster.store, cluster.live)
-    if cluster.dropped.has(position) and is_skipped(state, position, state.backlogs.size) {
-      worker = cluster.workers[event.order % cluster.workers.size]
-      finished_entry_took_effect(worker, state, position)
-    }
-  }
-}
-
-pub proof fn live_lane_waits_for_predecessors(cluster: Cluster) {
-  claim every _, message in cluster.network.in_flight {
-    if message is :apply(:live, event) and event.number > 1 {
-      cluster.store.orders.effects.has(Event { ..event, number: event.number - 1 })
-    }
-  }
-}
-
-pub proof fn workers_wait_for_predecessors(cluster: Cluster) {
-  require is_in_sequence(cluster.log)
-
-  claim every _, message in cluster.network.in_flight {
-    if message is :apply(:worker(_), event) and event.number > 1 {
-      cluster.store.orders.effects.has(Event { ..event, number: event.number - 1 })
-    }
-  }
-}
-
-pub proof fn only_skipped_orders_are_parked(cluster: Cluster) {
-  require is_in_sequence(cluster.log)
-
-  claim every lane in cluster.live.lanes {
-    every event in lane.parked {
-      any backlog in cluster.live.backlogs {
-        any at in backlog.start..backlog.cut { cluster.log[at].order == event.order }
-      }
-    }
-  }
-}
-
-// An order is new if none of its events is before the last cut.
-pub proof fn new_order_is_never_parked(cluster: Cluster, order: OrderId) {
-  require is_in_sequence(cluster.log)
-  require if cluster.live.backlogs.last() is some(backlog) {
-    every event in cluster.log[..backlog.cut] { event.order != order }
-  }
-
-  claim every lane in cluster.live.lanes {
-    every event in lane.parked { event.order != order }
-  }
-}
-
-pub proof fn closed_lane_has_nothing_left(cluster: Cluster, lane: LaneNumber) {
-  require lane < cluster.live.lanes.size and cluster.live.lanes[lane].is_closed
-
-  claim every event in cluster.live.lanes[lane].parked { cluster.store.orders.effects.has(event) }
-  claim every backlog in cluster.live.backlogs {
-    every at in backlog.start..backlog.cut {
-      event = cluster.log[at]
-      if event.order % cluster.live.lanes.size == lane { cluster.store.orders.effects.has(event) }
-    }
-  }
-}
-
-pub proof fn worker_retires_only_when_closed(cluster: Cluster) {
-  claim every lane, worker in cluster.workers {
-    if worker.stage is :retired { cluster.live.lanes[lane].is_closed }
-  }
-}
-
-// A worker holds only one part of its lane's work, and the parts before that have taken effect.
-pub proof fn lane_takes_its_work_in_order(cluster: Cluster, number: LaneNumber) {
-  require number < cluster.workers.size
-
-  spec worker = cluster.workers[number]
-  spec lane = cluster.live.lanes[number]
-  spec backlog = cluster.live.backlogs[worker.round]
-  spec state = facts(cluster.log, cluster.store, cluster.live)
-  claim match worker.stage {
-    :backlog(_) => is_log_done(state, number, backlog.start)
-      and is_parked_done(state, number, parked_before(lane, worker.round))
-      and every slot in worker.window.slots { slot.entry.position < backlog.cut }
-    :parked => is_log_done(state, number, backlog.cut) and every slot in worker.window.slots {
-      slot.entry.position < parked_before(lane, worker.round + 1)
-    }
-    :joining | :retired => worker.window.slots.is_empty()
-  }
 }
