@@ -14,10 +14,11 @@ import ./cutting { cut_is_sound, cut_keeps_what_was_true }
 import ./dropping { hands_out_nothing_dropped, spares_live_lane, spares_worker }
 import ./events { Event, Status }
 import ./live { Live }
-import ./log { LaneCount, LaneNumber, Position, is_excerpt, is_in_sequence, read_batch }
-import ./messages { Consumer, Node, Report }
+import ./log { Assignment, LaneCount, LaneNumber, Position, is_excerpt, is_in_sequence, read_batch }
+import ./messages { Consumer, Node, Report, Work }
 import ./network { MessageId, Network }
 import ./parking { are_parked_orders_old, oldest_is_safe_to_check, spares_new_orders }
+import ./progress { progress_keeps_what_was_true }
 import ./provenance { lanes_quote_log, message_quotes_log, worker_quotes_log }
 import ./readiness {
   holds_only_assigned, is_batch_assigned, is_parked_in_sequence, is_timely, oldest_is_ready,
@@ -228,23 +229,15 @@ pub fn Cluster.deliver(edit self, id: MessageId, now: Duration) {
     }
     :report(lane, report) => @deliver_report(lane, report)
 
-    :assign(work) => @workers[work.assignment.lane].on_assign(work)
-    :batch(:worker(lane), batch) => {
-      @workers[lane].on_batch(batch, now)
+    :assign(Work { assignment: Assignment { lane, .. }, .. })
+        | :batch(:worker(lane), _)
+        | :verdict(:worker(lane), _, _)
+        | :parked(lane, _)
+        | :close(lane, _) => {
+      @workers[lane].receive(message, now)
       prove is_worker_sound(@workers[lane], @facts())
       prove spares_worker(@dropped, @workers[lane], @log, @live.backlogs)
     }
-    :verdict(:worker(lane), event, status) => {
-      @workers[lane].on_verdict(event, status)
-      prove is_worker_sound(@workers[lane], @facts())
-      prove spares_worker(@dropped, @workers[lane], @log, @live.backlogs)
-    }
-    :parked(lane, batch) => {
-      @workers[lane].on_parked(batch, now)
-      prove is_worker_sound(@workers[lane], @facts())
-      prove spares_worker(@dropped, @workers[lane], @log, @live.backlogs)
-    }
-    :close(lane, round) => @workers[lane].on_close(round)
   }
 
   if message.recipient() is :consumer(consumer) { @wake(consumer, now) }
@@ -260,37 +253,20 @@ fn Cluster.deliver_live_verdict(edit self, event: Event, status: Status) {
   spec before = @facts()
   proof oldest_may_be_parked(@live.window, before, event)
   @live.on_verdict(event, status)
+  proof progress_keeps_what_was_true(before, @facts())
   prove spares_live_lane(@dropped, @live.window)
-
-  // Parking only adds to a lane, so what was true of it still is.
-  prove every _, other in @network.in_flight { is_true(other, @facts()) }
   prove if is_in_sequence(@log) { is_parked_in_sequence(@facts()) } by {
     parking_keeps_sequence(before, @facts(), event)
   }
-
-  prove are_cuts_sound(@facts())
-  prove are_lanes_sound(@facts())
-  prove is_live_sound(@live.window, @facts())
-  prove every _, other in @network.in_flight { message_quotes_log(other, @facts()) }
-
-  prove every worker in @workers { is_worker_sound(worker, @facts()) }
 }
 
 fn Cluster.deliver_report(edit self, lane: LaneNumber, report: Report) {
   proved require is_true(:report(lane, report), @facts())
 
+  spec before = @facts()
   answer = @live.on_report(lane, report)
-
-  // Taking the messages in flight apart from the answer keeps the proof quick.
-  prove message_quotes_log(answer, @facts())
-  prove is_true(answer, @facts())
-  prove every _, other in @network.in_flight { is_true(other, @facts()) }
-  prove if is_in_sequence(@log) { is_parked_in_sequence(@facts()) }
-  prove are_cuts_sound(@facts())
-  prove is_live_sound(@live.window, @facts())
-  prove every _, other in @network.in_flight { message_quotes_log(other, @facts()) }
-
-  prove every worker in @workers { is_worker_sound(worker, @facts()) }
+  proof progress_keeps_what_was_true(before, @facts())
+  prove message_quotes_log(answer, @facts()) and is_true(answer, @facts())
   @network.send(answer)
 }
 

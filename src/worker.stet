@@ -101,8 +101,19 @@ fn Worker.due_request_for_work(edit self, now: Duration) -> Message? {
   }
 }
 
+pub fn Worker.receive(edit self, message: Message, now: Duration) {
+  match message {
+    :assign(work) => @on_assign(work)
+    :batch(_, batch) => @on_batch(batch, now)
+    :verdict(_, event, status) => @on_verdict(event, status)
+    :parked(_, batch) => @on_parked(batch, now)
+    :close(_, round) => @on_close(round)
+    :fetch(_, _) | :check(_) | :apply(_, _) | :join(_) | :report(_, _) => {}  // Not for a worker.
+  }
+}
+
 // Takes up its first round, or the one after the round that it has reported done.
-pub fn Worker.on_assign(edit self, work: Work) {
+fn Worker.on_assign(edit self, work: Work) {
   is_next = match @stage {
     :joining => work.round == @round
     :parked => work.round == @round + 1
@@ -117,20 +128,20 @@ pub fn Worker.on_assign(edit self, work: Work) {
 
 // A late batch from the log mustn't be taken for parked events, whose positions may be the same.
 // Nor may one round's be taken for another's.
-pub fn Worker.on_batch(edit self, batch: Batch, now: Duration) {
+fn Worker.on_batch(edit self, batch: Batch, now: Duration) {
   if @stage is :backlog(_) and batch.round == @round { @window.accept(batch, now) }
 }
 
-pub fn Worker.on_parked(edit self, batch: Batch, now: Duration) {
+fn Worker.on_parked(edit self, batch: Batch, now: Duration) {
   if @stage is :parked and batch.round == @round { @window.accept(batch, now) }
 }
 
-pub fn Worker.on_verdict(edit self, event: Event, status: Status) {
+fn Worker.on_verdict(edit self, event: Event, status: Status) {
   if status is :done { _ = @window.settle(event) }
 }
 
 // If the lane closed in an earlier round, a cut has reopened it since.
-pub fn Worker.on_close(edit self, round: Round) {
+fn Worker.on_close(edit self, round: Round) {
   if round == @round { self = Worker { lane: @lane, round, stage: :retired } }
 }
 
