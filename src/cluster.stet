@@ -189,8 +189,9 @@ pub fn Cluster.take_turn(edit self) {
 
   answers = @store.take_turn()
 
-  // A turn only adds an effect, so what was true still is.
+  // A turn only adds an effect, so what was true still is, and its answers park nothing.
   prove every _, other in @network.in_flight { is_true(other, @facts()) }
+  prove every answer in answers { answer is :verdict(_, _, :done) }
   @network.send_all(answers)
 }
 
@@ -235,7 +236,7 @@ pub fn Cluster.deliver(edit self, id: MessageId, now: Duration) {
         | :parked(lane, _)
         | :close(lane, _) => {
       @workers[lane].receive(message, now)
-      prove is_worker_sound(@workers[lane], @facts())
+      prove is_worker_sound(@workers[lane], @facts()) by { cases message }
       prove spares_worker(@dropped, @workers[lane], @log, @live.backlogs)
     }
   }
@@ -285,7 +286,7 @@ pub fn Cluster.crash(edit self, node: Node) {
   claim if node is not :store { identical(@store, old @store) }
   claim match node {
     :log => @log == old @log
-    :store => not @store.live_waits() and not @store.catch_up_waits()
+    :store => not @store.has_requests()
     :consumer(:live) => @live.window == Window.new((old @live.window).checkpoint())
     :consumer(:worker(lane)) =>
       @workers[lane].window == Window.new((old @workers)[lane].window.checkpoint())

@@ -51,13 +51,13 @@ test "a crash loses what that node had in hand, and nothing else" {
   rig.cluster.split(40, 2)
   rig.run(8, _ => false)
   before = rig.cluster
-  expect before.store.live_waits() and before.store.catch_up_waits()
+  expect before.store.waits(:live) and before.store.waits(:catch_up)
 
   rig.cluster.crash(node)
   after = rig.cluster
   expect after.log == before.log and after.store.orders == before.store.orders
-  expect after.store.live_waits() == (node != :store)
-  expect after.store.catch_up_waits() == (node != :store)
+  expect after.store.waits(:live) == (node != :store)
+  expect after.store.waits(:catch_up) == (node != :store)
   expect after.live.window.slots.is_empty() == (node == :consumer(:live))
   expect after.live.window.checkpoint() == before.live.window.checkpoint()
   expect after.workers[1].window.slots.is_empty() == (node == :consumer(:worker(1)))

@@ -6,6 +6,10 @@ pub type SharePercent = Int where 1 <= it <= 99
 
 pub type Side = live | catch_up
 
+pub fn Side.other(self) -> Side {
+  if self is :live { :catch_up } else { :live }
+}
+
 // A turn is contested if both sides have work waiting. Only those turns are counted, so a side
 // can't save up turns while it's idle and then shut the other out.
 pub type Share {
@@ -21,6 +25,16 @@ pub fn Share.new(percent: SharePercent) -> Share {
   claim result.percent == percent and result.contested_turns == 0
 
   Share { percent }
+}
+
+pub spec fn Share.percent_for(self, side: Side) -> Int {
+  if side is :catch_up { @percent } else { 100 - @percent }
+}
+
+// How near the side is to its next turn, from 0 to 99. It gains its percentage in each contested
+// turn, and pays 100 for one that it gets.
+pub spec fn Share.credit_for(self, side: Side) -> Int {
+  if side is :catch_up { @credit } else { 99 - @credit }
 }
 
 // Returns the side that gets the next turn, or none if neither has work waiting.

@@ -237,9 +237,7 @@ fn Simulation.deliver(edit self, id: MessageId) {
 }
 
 fn Simulation.book_turn(edit self) {
-  if @is_turn_booked or not (@cluster.store.live_waits() or @cluster.store.catch_up_waits()) {
-    return
-  }
+  if @is_turn_booked or not @cluster.store.has_requests() { return }
 
   @is_turn_booked = true
   @book(max(@now, @next_turn_at), :turn)

@@ -98,7 +98,7 @@ fn busy_simulation(arrivals: [Arrival], faults: Faults, seed: Int) -> Simulation
 fn has_work_in_hand(cluster: Cluster, node: Node) -> Bool {
   match node {
     :log => false
-    :store => cluster.store.live_waits() or cluster.store.catch_up_waits()
+    :store => cluster.store.waits(:live) or cluster.store.waits(:catch_up)
     :consumer(:live) => not cluster.live.window.slots.is_empty()
     :consumer(:worker(lane)) => not cluster.workers[lane].window.slots.is_empty()
   }

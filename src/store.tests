@@ -35,7 +35,7 @@ test "a request whose event has taken effect doesn't make its side want a turn" 
   _ = store.submit(:worker(0), first_of(1))
 
   _ = store.take_turn()
-  expect not store.live_waits() and not store.catch_up_waits()
+  expect not store.waits(:live) and not store.waits(:catch_up)
 }
 
 test "catch-up work keeps its share though the store crashes after every turn" {
@@ -71,7 +71,7 @@ test "a worker's request gets its turn, though another worker and the live lane 
     flood.push(:turn)
   }
 
-  serve_catch_up_request(edit store, 2, flood)
+  serve_request(edit store, :catch_up, 2, flood)
   expect store.orders.effects.last() == first_of(2)
 }
 
@@ -88,8 +88,8 @@ test "the store does what one plain list of its requests would" (
   for call in calls + List.filled(16, Call.turn) {
     oldest_live = requests.find_where(request => request.0 is :live)
     oldest_catch_up = requests.find_where(request => request.0 is not :live)
-    expect store.live_waits() == (oldest_live is not none)
-    expect store.catch_up_waits() == (oldest_catch_up is not none)
+    expect store.waits(:live) == (oldest_live is not none)
+    expect store.waits(:catch_up) == (oldest_catch_up is not none)
 
     match call {
       :submit(worker, order, earlier_events) => {
@@ -131,5 +131,5 @@ test "requests that were answered from the middle of their queue take no turn" {
   for _ in 0..5 { _ = store.take_turn() }
 
   expect store.orders.effects.map(event => event.order) == [0, 3, 2, 1, 4]
-  expect not store.live_waits()
+  expect not store.waits(:live)
 }
