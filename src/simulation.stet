@@ -1,6 +1,6 @@
 // Drives a cluster through a sale on a simulated clock, over a network that delays, loses and
 // repeats messages, while nodes crash. The same seed gives the same run.
-part cut_rule, lagging
+part cut_rule, faults, lagging
 
 import random { Rng }
 import ./cluster { Cluster }
@@ -12,12 +12,6 @@ import ./sale { Arrival, Percent, are_oldest_first, arrive_in_sequence, random_d
 import ./share { SharePercent }
 import ./sweeper { Retention, Sweeper }
 
-const shortest_delay = 20ms
-const longest_delay = 80ms
-const longest_holdup = 10s
-const shortest_downtime = 1s
-const longest_downtime = 30s
-
 // How often consumers look at their timers.
 const tick_interval = 100ms
 
@@ -28,18 +22,6 @@ const warm_up = 3 * longest_holdup
 // Events a second. The clock counts microseconds.
 pub type Capacity = Int where 1 <= it <= 1_000_000
 
-// At 100%, nothing would ever get through.
-pub type LossPercent = Int where 0 <= it <= 99
-
-pub type CrashCount = Int where 0 <= it <= 1_000_000
-
-pub data Faults {
-  loss_percent: LossPercent = 0,
-  repeat_percent: Percent = 0,
-  late_percent: Percent = 0,
-  crashes: CrashCount = 0,
-}
-
 pub data Setup {
   capacity: Capacity,
   share: SharePercent,
@@ -48,8 +30,6 @@ pub data Setup {
   cut_rule: CutRule?,     // With none, the live lane is the only lane.
   retention: Retention? = none,
 }
-
-pub data FaultCounts { lost: Size = 0, repeated: Size = 0, late: Size = 0, crashes: Size = 0 }
 
 type Action = tick | turn | deliver(MessageId)
 
@@ -120,11 +100,6 @@ spec fn Simulation.is_old_enough(self, position: Int) -> Bool {
   arrival.at.micros() + retention.micros() <= @now.micros()
 }
 
-// How many nodes are down at this time.
-spec fn down_count(down_until: Map<Node, Duration>, time: Duration) -> Int {
-  down_until.values().count(back_at => time < back_at)
-}
-
 pub fn Simulation.new(arrivals: [Arrival], setup: Setup, take rng: Rng) -> Simulation {
   proved require arrive_in_sequence(arrivals), are_oldest_first(arrivals)
   claim result.will_tick_in_time()
@@ -192,11 +167,6 @@ fn Simulation.book(edit self, at: Duration, action: Action) {
   @agenda.push(Appointment { at, action }, is_sooner)
 }
 
-fn Simulation.is_up(self, node: Node) -> Bool {
-  back_at = @down_until.get(node) else return true
-  @now >= back_at
-}
-
 fn Simulation.running_consumers(self) -> List<Consumer> {
   var consumers: List<Consumer> = [:live]
   for worker in @cluster.workers {
@@ -251,46 +221,5 @@ fn Simulation.take_turn(edit self) {
   while @crash_points.last() == @cluster.store.orders.effects.size {
     @crash_points.pop()
     @crash_any_node()
-  }
-}
-
-// Hitting a node that's already down only starts its downtime again.
-fn Simulation.crash_any_node(edit self) {
-  var nodes: List<Node> = [:log, :store]
-  for consumer in @running_consumers() { nodes.push(:consumer(consumer)) }
-
-  node = nodes[@rng.below(nodes.size)]
-  if @is_up(node) { @fault_counts.crashes += 1 }
-  @cluster.crash(node)
-  @down_until[node] = @now + random_duration(edit @rng, shortest_downtime, longest_downtime)
-}
-
-fn Simulation.happens(edit self, percent: Percent) -> Bool { @rng.below(100) < percent }
-
-// Decides the fate of each message that has just been sent. A second copy may be lost or late, but
-// isn't copied again.
-fn Simulation.route_new_messages(edit self) {
-  originals_end = @cluster.network.sent_count
-  while @routed_count < @cluster.network.sent_count {
-    id = @routed_count
-    @routed_count += 1
-    if id < originals_end and @happens(@setup.faults.repeat_percent) {
-      @cluster.repeat(id)
-      @fault_counts.repeated += 1
-    }
-
-    if @happens(@setup.faults.loss_percent) {
-      @cluster.lose(id)
-      @fault_counts.lost += 1
-      continue
-    }
-
-    var delay = random_duration(edit @rng, shortest_delay, longest_delay)
-    if @happens(@setup.faults.late_percent) {
-      delay += random_duration(edit @rng, 0s, longest_holdup)
-      @fault_counts.late += 1
-    }
-
-    @book(@now + delay, :deliver(id))
   }
 }
