@@ -8,6 +8,10 @@ import ./samples {
   usual_faults,
 }
 
+// These let other modules' tests see what's private here.
+
+pub fn is_turn_next(simulation: Simulation) -> Bool { simulation.agenda.peek()?.action == :turn }
+
 test "a sale ends with every event applied and the lanes rejoined, through any faults" (
   seed: Int,
   share: SharePercent,
@@ -27,70 +31,6 @@ test "a sale ends with every event applied and the lanes rejoined, through any f
   check_finished(simulation.cluster)
   expect simulation.cluster.log.size == arrivals.size
   expect simulation.crash_points.is_empty()
-}
-
-// Orders below 1,000 are the backlog. Both sides have far more work than the store can take.
-test "in a swamped store, catch-up work gets its share of the effects, and the live lane the rest" {
-  share = each(1, 25, 50, 90, 99)
-  arrivals = orders_at_once(2000)
-  setup = Setup { ..one_cut(0s, 1000, 2), share }
-
-  var simulation = Simulation.new(arrivals, setup, random.new(1))
-  while simulation.cluster.store.orders.effects.size < 600 { simulation.step() }
-
-  effects = simulation.cluster.store.orders.effects
-  expect effects[100..].count(event => event.order < 1000) == 5 * share
-  expect simulation.now >= 59.9s
-}
-
-// Returns the backlog's events among the first 2,000 effects, while both sides have plenty to do.
-fn backlog_effects(
-  capacity: Capacity,
-  share: SharePercent,
-  lane_count: LaneCount,
-  faults: Faults,
-) -> List<Event> {
-  arrivals = orders_at_once(6000)
-  setup = Setup { ..one_cut(0s, 3000, lane_count, faults), capacity, share }
-  var simulation = Simulation.new(arrivals, setup, random.new(1))
-  while simulation.cluster.store.orders.effects.size < 2000 { simulation.step() }
-
-  simulation.cluster.store.orders.effects.filter(event => event.order < 3000)
-}
-
-test "on a faulty network, enough workers still turn their share of turns into effects" {
-  (capacity, lane_count) = each((10, 3), (50, 8))
-  share = each(1, 25, 50, 75, 99)
-  count = backlog_effects(capacity, share, lane_count, usual_faults).size
-
-  // They get more when the live lane can't use the rest. It can when that's 5 events a second.
-  expect count >= 20 * (share - 1)
-  if capacity * (100 - share) <= 500 { expect is_about(share, count, 2000) }
-}
-
-test "the share decides nothing when the store has room for all that both sides can send" {
-  count = backlog_effects(1000, each(1, 99), 3, Faults {}).size
-  expect is_about(75, count, 2000)  // They're three of the four consumers.
-}
-
-test "in a swamped store, the workers get equal parts of catch-up work's share" {
-  effects = backlog_effects(10, 50, 4, each(Faults {}, usual_faults))
-  for lane in 0..4 {
-    expect is_about(25, effects.count(event => event.order % 4 == lane), effects.size)
-  }
-}
-
-test "the log is cut on time, or as soon as the live lane is back" {
-  (back_at, cut_at) = each((0s, 2s), (20.05s, 20.1s))
-  arrivals = orders_at_once(100)
-  var simulation = Simulation.new(arrivals, one_cut(2s, 100, 2), random.new(1))
-  simulation.down_until[:consumer(:live)] = back_at
-
-  while simulation.cluster.live.backlogs.is_empty() and not simulation.is_over() {
-    simulation.step()
-  }
-
-  expect simulation.now == cut_at
 }
 
 // Stops at the limit, so that a run that's far too long fails at once.
@@ -159,87 +99,6 @@ test "an event after a lull waits as long as it would if the clock hadn't jumped
   jumping = total_delay_after_lulls(faults, true)
   ticking = total_delay_after_lulls(faults, false)
   expect ticking * 95 <= jumping * 100 <= ticking * 105
-}
-
-test "the log is cut exactly when the lag is at its limit, and the sale ends, through any faults" (
-  seed: Int,
-  rough: RoughFaults,
-) {
-  set_time_limit(120s)
-  var rng = random.new(seed)
-  arrivals = Sale { ..tiny_sale, calm: each(10s, 10m) }.arrivals(edit rng)
-  max_lag = random_duration(edit rng, 1s, 4s)
-  setup = cuts_on_lag(max_lag, rng.between(1, 4), rough.faults())
-
-  var simulation = Simulation.new(arrivals, setup, rng)
-  while not simulation.is_over() {
-    window = simulation.cluster.live.window
-    cut_count = simulation.cluster.live.backlogs.size
-    back_at = simulation.down_until.get(:consumer(:live)) else 0s
-    is_tick = simulation.agenda.peek()?.action == :tick
-    if simulation.step() is not none { check_safety(simulation.cluster) }
-
-    // The lag is at its worst just before a step.
-    now = simulation.now
-    lag = plain_lag(window, arrivals, now)
-    if back_at + 100ms <= now { expect lag <= max_lag + 100ms }
-
-    new_cuts = simulation.cluster.live.backlogs[cut_count..].map(backlog => backlog.cut)
-    is_due = is_tick and lag >= max_lag and back_at <= now
-    expect new_cuts == if is_due { List.filled(1, logged_by(arrivals, now)) } else { [] }
-  }
-
-  check_finished(simulation.cluster)
-}
-
-test "every turn makes an event take effect, however often the log is cut, through any faults" (
-  seed: Int,
-  share: SharePercent,
-  rough: RoughFaults,
-) {
-  set_time_limit(120s)
-  var rng = random.new(seed)
-  arrivals = tiny_sale.arrivals(edit rng)
-
-  // The store is slow, so requests are still queued when the log is cut.
-  setup = Setup { ..cuts_on_lag(1s, rng.between(1, 4), rough.faults()), capacity: 2, share }
-  var simulation = Simulation.new(arrivals, setup, rng)
-  while not simulation.is_over() {
-    is_turn = simulation.agenda.peek()?.action == :turn
-    expect (simulation.step() is not none) == is_turn
-  }
-}
-
-test "a lag of exactly the limit is cut, or as soon as the live lane is back" {
-  (back_at, cut_at) = each((0s, 2s), (20.05s, 20.1s))
-  arrivals = orders_at_once(100)
-  var simulation = Simulation.new(arrivals, cuts_on_lag(2s, 2), random.new(1))
-  simulation.down_until[:consumer(:live)] = back_at
-
-  while simulation.cluster.live.backlogs.is_empty() { simulation.step() }
-  expect simulation.now == cut_at
-}
-
-test "until its second cut, a run goes as if its first had been planned" (seed: Int) {
-  set_time_limit(120s)
-  var rng = random.new(seed)
-  arrivals = tiny_sale.arrivals(edit rng)
-  setup = cuts_on_lag(1s, 2, Faults { ..usual_faults, crashes: 2 })
-  var lagging = Simulation.new(arrivals, setup, rng)
-  while lagging.cluster.live.backlogs.is_empty() {
-    if lagging.is_over() { return }
-    lagging.step()
-  }
-
-  same_cut = one_cut(lagging.now, logged_by(arrivals, lagging.now), 2, setup.faults)
-  var planned = Simulation.new(arrivals, same_cut, rng)
-  while planned.cluster.live.backlogs.is_empty() { planned.step() }
-
-  while lagging.cluster.live.backlogs.size == 1 and not lagging.is_over() {
-    expect lagging.now == planned.now and lagging.cluster == planned.cluster
-    lagging.step()
-    planned.step()
-  }
 }
 
 test "the log holds exactly the entries that are young or still needed, through any faults" (
