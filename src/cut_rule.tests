@@ -31,7 +31,7 @@ test "the log is cut exactly when the lag is at its limit, and the sale ends, th
     window = simulation.cluster.live.window
     cut_count = simulation.cluster.live.backlogs.size
     back_at = simulation.down_until.get(:consumer(:live)) else 0s
-    is_tick = simulation.agenda.peek()?.action == :tick
+    is_tick = is_tick_next(simulation)
     if simulation.step() is not none { check_safety(simulation.cluster) }
 
     // The lag is at its worst just before a step.
