@@ -8,7 +8,7 @@ fn has_predecessor_done(effects: [Event], event: Event) -> Bool {
 }
 
 // A worker has nothing in hand from one part of its lane's work until the parts before it are done.
-fn check_turns(cluster: Cluster, number: Size) {
+fn check_work_order(cluster: Cluster, number: Size) {
   lane = cluster.live.lanes[number]
   worker = cluster.workers[number]
   var is_earlier_work_done = true, parked_from = 0
@@ -58,7 +58,7 @@ pub fn check_safety(cluster: Cluster) {
   for number, lane in cluster.live.lanes {
     for event in lane.parked { expect skipped.any(earlier => earlier.order == event.order) }
 
-    check_turns(cluster, number)
+    check_work_order(cluster, number)
     if cluster.workers[number].stage is :retired { expect lane.is_closed }
     if not lane.is_closed { continue }
     for event in lane.parked { expect effects.has(event) }

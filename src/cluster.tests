@@ -1,6 +1,7 @@
 import ./messages { Message }
 
-// Drives a cluster by hand. Each round is a second, in which every message in flight arrives.
+// Drives a cluster by hand. In each second, every message in flight arrives and the store takes a
+// turn.
 type Rig { cluster: Cluster, now: Duration = 0s }
 
 fn event(order: Size, number: Int) -> Event { Event { order, number } }
@@ -12,8 +13,8 @@ fn rig_with(events: [Event]) -> Rig {
 }
 
 // Messages that `is_held` chooses stay in flight.
-fn Rig.run(edit self, rounds: Size, is_held: fn(Message) -> Bool) {
-  for _ in 0..rounds {
+fn Rig.run_for(edit self, seconds: Size, is_held: fn(Message) -> Bool) {
+  for _ in 0..seconds {
     @now += 1s
     @cluster.wake(:live, @now)
     for lane in 0..@cluster.workers.size { @cluster.wake(:worker(lane), @now) }
@@ -29,19 +30,19 @@ fn Rig.effects(self) -> [Event] { @cluster.store.orders.effects }
 
 test "one consumer applies the log, and skips its repeats" {
   var rig = rig_with([event(0, 1), event(0, 2), event(0, 1), event(1, 1), event(0, 3)])
-  rig.run(30, _ => false)
+  rig.run_for(30, _ => false)
   expect rig.effects() == [event(0, 1), event(1, 1), event(0, 2), event(0, 3)]
   expect rig.cluster.live.window.checkpoint() == 5
 }
 
 test "a crash between an effect and its answer doesn't repeat the effect" {
   var rig = rig_with([event(0, 1), event(0, 2)])
-  rig.run(10, message => message is :verdict(_, _, _))
+  rig.run_for(10, message => message is :verdict(_, _, _))
   expect rig.effects() == [event(0, 1)]
 
   for id in rig.cluster.network.in_flight.keys() { rig.cluster.lose(id) }
   rig.cluster.crash(:consumer(:live))
-  rig.run(30, _ => false)
+  rig.run_for(30, _ => false)
   expect rig.effects() == [event(0, 1), event(0, 2)]
 }
 
@@ -49,7 +50,7 @@ test "a crash loses what that node had in hand, and nothing else" {
   node = each(Node.log, Node.store, Node.consumer(:live), Node.consumer(:worker(1)))
   var rig = rig_with(List.filled_by(60, order => event(order, 1)))
   rig.cluster.split(40, 2)
-  rig.run(8, _ => false)
+  rig.run_for(8, _ => false)
   before = rig.cluster
   expect before.store.waits(:live) and before.store.waits(:catch_up)
 
@@ -68,12 +69,12 @@ test "a crash loses what that node had in hand, and nothing else" {
 test "a new order goes past a stuck worker, and an old order's event waits for it" {
   var rig = rig_with([event(0, 1), event(0, 2), event(1, 1), event(1, 2)])
   rig.cluster.split(1, 1)
-  rig.run(30, message => message.recipient() == :consumer(:worker(0)))
+  rig.run_for(30, message => message.recipient() == :consumer(:worker(0)))
   expect rig.effects() == [event(1, 1), event(1, 2)]
   expect rig.cluster.live.lanes[0].parked == [event(0, 2)]
   expect not rig.cluster.is_caught_up()
 
-  rig.run(100, _ => false)
+  rig.run_for(100, _ => false)
   expect rig.effects()[2..] == [event(0, 1), event(0, 2)]
   expect rig.cluster.live.lanes[0].is_closed and rig.cluster.is_caught_up()
 }
@@ -81,11 +82,11 @@ test "a new order goes past a stuck worker, and an old order's event waits for i
 test "after the lanes rejoin, the live lane carries an old order's events itself" {
   var rig = rig_with([event(0, 1), event(1, 1)])
   rig.cluster.split(2, 3)
-  rig.run(30, _ => false)
+  rig.run_for(30, _ => false)
   expect rig.cluster.is_caught_up()
 
   rig.cluster.append(event(0, 2))
-  rig.run(30, _ => false)
+  rig.run_for(30, _ => false)
   expect rig.effects().last() == event(0, 2)
   expect rig.cluster.live.lanes.all(lane => lane.is_closed and lane.parked.is_empty())
 }
@@ -93,14 +94,14 @@ test "after the lanes rejoin, the live lane carries an old order's events itself
 test "a lane does a backlog, what was parked before the next cut, and then the next backlog" {
   var rig = rig_with([event(0, 1), event(0, 2)])
   rig.cluster.split(1, 1)
-  rig.run(10, message => message.recipient() == :consumer(:worker(0)))
+  rig.run_for(10, message => message.recipient() == :consumer(:worker(0)))
 
   for logged in [event(1, 1), event(0, 3), event(1, 2)] { rig.cluster.append(logged) }
   rig.cluster.split(4, 1)
-  rig.run(10, message => message.recipient() == :consumer(:worker(0)))
+  rig.run_for(10, message => message.recipient() == :consumer(:worker(0)))
   expect rig.cluster.live.lanes[0].parked == [event(0, 2), event(1, 2)]
 
-  rig.run(200, _ => false)
+  rig.run_for(200, _ => false)
   expect rig.effects() == rig.cluster.log and rig.cluster.is_caught_up()
 }
 
@@ -111,7 +112,7 @@ test "a cut reopens the lanes after they have rejoined" {
     rig.cluster.split(2 * number, 3)
     expect rig.cluster.live.lanes.count(lane => not lane.is_closed) == 3
 
-    rig.run(30, _ => false)
+    rig.run_for(30, _ => false)
     expect rig.cluster.is_caught_up() and rig.effects().size == 2 * number
   }
 }
@@ -119,15 +120,15 @@ test "a cut reopens the lanes after they have rejoined" {
 test "word that a lane closed doesn't retire the worker that a later cut gave it" {
   var rig = rig_with([event(0, 1)])
   rig.cluster.split(1, 1)
-  rig.run(30, message => message is :close(_, _))
+  rig.run_for(30, message => message is :close(_, _))
   expect rig.cluster.live.lanes[0].is_closed and rig.cluster.workers[0].stage == :parked
 
   rig.cluster.append(event(0, 2))
   rig.cluster.split(2, 1)
-  rig.run(1, message => message is not :close(_, _))
+  rig.run_for(1, message => message is not :close(_, _))
   expect rig.cluster.workers[0].stage == :joining
 
-  rig.run(30, _ => false)
+  rig.run_for(30, _ => false)
   expect rig.effects() == rig.cluster.log and rig.cluster.is_caught_up()
 }
 
@@ -146,23 +147,23 @@ test "the log keeps an entry that's in hand, since a crash would have it read ag
   var rig = rig_with([event(0, 1), event(1, 1)])
   expect rig.drop_all() == [0, 1] and rig.cluster.drop(0) == :kept_for(:live)
 
-  rig.run(10, message => message is :apply(_, _))
+  rig.run_for(10, message => message is :apply(_, _))
   expect rig.cluster.live.window.slots.size == 2 and rig.drop_all() == [0, 1]
 
   for id in rig.cluster.network.in_flight.keys() { rig.cluster.lose(id) }
   rig.cluster.crash(:consumer(:live))
-  rig.run(30, _ => false)
+  rig.run_for(30, _ => false)
   expect rig.effects() == rig.cluster.log and rig.drop_all().is_empty()
 }
 
 test "the log keeps a stuck worker's backlog, but not another lane's or what was parked" {
   var rig = rig_with([event(0, 1), event(1, 1), event(2, 1), event(0, 2), event(3, 1)])
   rig.cluster.split(3, 2)
-  rig.run(30, message => message.recipient() == :consumer(:worker(0)))
+  rig.run_for(30, message => message.recipient() == :consumer(:worker(0)))
   expect rig.cluster.live.lanes[0].parked == [event(0, 2)] and rig.drop_all() == [0, 2]
   expect rig.cluster.drop(2) == :kept_for(:worker(0))
 
-  rig.run(100, _ => false)
+  rig.run_for(100, _ => false)
   expect rig.cluster.is_caught_up() and rig.effects().size == 5 and rig.drop_all().is_empty()
 }
 
@@ -171,7 +172,7 @@ test "a late request for a dropped entry is answered without it" {
   rig.cluster.wake(:live, 0s)
   rig.cluster.repeat(0)
   rig.cluster.deliver(0, 0s)
-  rig.run(30, message => message is :fetch(_, _))
+  rig.run_for(30, message => message is :fetch(_, _))
   expect rig.drop_all().is_empty()
 
   answer_id = rig.cluster.network.sent_count

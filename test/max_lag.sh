@@ -1,6 +1,7 @@
 #!/bin/sh
 # Runs the built program with --max-lag, where a run makes too many cuts to write out.
 set -eu
+. "$(dirname "$0")/helpers.sh"
 
 fail() { echo "$1, in:"; head -n 40 out; tail -n 12 out; exit 1; }
 
@@ -40,7 +41,6 @@ done
 turns=$(sed -n 's/^Catch-up work got .* of the \([0-9,]*\) turns.*/\1/p' out | tr -d ,)
 [ "$turns" -le 136000 ] || fail "136,000 events took $turns turns"
 
-backlog_at() { awk -v at="$1" '$1 == at { gsub(/,|\+ [0-9]+/, ""); print $4; exit }' out; }
 [ "$(backlog_at 4:00:00)" -lt "$(backlog_at 1:00:00)" ] || fail "the backlog didn't shrink"
 
 # A busy store and the shortest limit leave a long queue of the live lane's requests.

@@ -1,6 +1,7 @@
 #!/bin/sh
 # Runs the built program on full-size sales.
 set -eu
+. "$(dirname "$0")/helpers.sh"
 
 expect_line() {
   grep -qE -- "$1" out || { echo "expected a line like '$1' in:"; cat out; exit 1; }
@@ -18,18 +19,17 @@ expect_line '^New orders, one lane +[0-9,]+ +3h '
 cmp out again
 
 # README.md's account of when the share decides: hardly at all with one worker, but it does with 8.
-backlog_at_four() {
-  "$PROGRAM" --workers "$1" --share "$2" > out
-  awk '$1 == "4:00:00" { gsub(",", ""); print $(NF - 2) }' out
-}
-
-low=$(backlog_at_four 1 1)
-high=$(backlog_at_four 1 99)
+"$PROGRAM" --workers 1 --share 1 > out
+low=$(backlog_at 4:00:00)
+"$PROGRAM" --workers 1 --share 99 > out
+high=$(backlog_at 4:00:00)
 [ $((high * 100)) -gt $((low * 99)) ] && [ $((high * 100)) -lt $((low * 101)) ] ||
   { echo "with one worker, the share took the backlog from $low to $high"; exit 1; }
 
-low=$(backlog_at_four 8 1)
-high=$(backlog_at_four 8 99)
+"$PROGRAM" --workers 8 --share 1 > out
+low=$(backlog_at 4:00:00)
+"$PROGRAM" --workers 8 --share 99 > out
+high=$(backlog_at 4:00:00)
 [ $((high * 3)) -lt $((low * 2)) ] ||
   { echo "with 8 workers, the share only took the backlog from $low to $high"; exit 1; }
 
