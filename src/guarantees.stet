@@ -82,8 +82,7 @@ pub proof fn only_skipped_orders_are_parked(cluster: Cluster) {
   }
 }
 
-// An order is new if none of its events is before the last cut. No cut skipped it, so this follows
-// from the theorem above.
+// An order is new if none of its events is before the last cut.
 pub proof fn new_order_is_never_parked(cluster: Cluster, order: OrderId) {
   require is_in_sequence(cluster.log)
   require if cluster.live.backlogs.last() is some(backlog) {
@@ -94,6 +93,7 @@ pub proof fn new_order_is_never_parked(cluster: Cluster, order: OrderId) {
     every event in lane.parked { event.order != order }
   }
 
+  // No cut skipped any of its entries, so this follows from the theorem above.
   only_skipped_orders_are_parked(cluster)
 }
 
