@@ -15,7 +15,7 @@ import ./dropping { hands_out_nothing_dropped, spares_live_lane, spares_worker }
 import ./events { Event, Status }
 import ./live { Live }
 import ./log { Assignment, LaneCount, LaneNumber, Position, is_excerpt, is_in_sequence, read_batch }
-import ./messages { Consumer, Node, Report, Work }
+import ./messages { Consumer, Message, Node, Report, Work }
 import ./network { MessageId, Network }
 import ./parking { are_parked_orders_old, oldest_is_safe_to_check, spares_new_orders }
 import ./progress { progress_keeps_what_was_true }
@@ -231,20 +231,26 @@ pub fn Cluster.deliver(edit self, id: MessageId, now: Duration) {
     :report(lane, report) => @deliver_report(lane, report)
 
     :assign(Work { assignment: Assignment { lane, .. }, .. })
-        | :batch(:worker(lane), _)
-        | :verdict(:worker(lane), _, _)
-        | :parked(lane, _)
-        | :close(lane, _) => {
-      @workers[lane].receive(message, now)
-      prove is_worker_sound(@workers[lane], @facts()) by { cases message }
-      prove spares_worker(@dropped, @workers[lane], @log, @live.backlogs)
-    }
+      | :batch(:worker(lane), _)
+      | :verdict(:worker(lane), _, _)
+      | :parked(lane, _)
+      | :close(lane, _) => @deliver_to_worker(lane, message, now)
   }
 
   if message.recipient() is :consumer(consumer) { @wake(consumer, now) }
 }
 
-// These two change a lane, and their proofs are far quicker apart from the other messages'.
+// The proofs of these three are far quicker apart from the other messages'.
+fn Cluster.deliver_to_worker(edit self, lane: LaneNumber, message: Message, now: Duration) {
+  proved require lane < @workers.size and message.recipient() == :consumer(:worker(lane))
+  proved require is_true(message, @facts()), message_quotes_log(message, @facts())
+  proved require is_batch_assigned(message, @facts())
+
+  @workers[lane].receive(message, now)
+  prove is_worker_sound(@workers[lane], @facts()) by { cases message }
+  prove spares_worker(@dropped, @workers[lane], @log, @live.backlogs)
+}
+
 fn Cluster.deliver_live_verdict(edit self, event: Event, status: Status) {
   proved require is_true(:verdict(:live, event, status), @facts())
   proved require if is_in_sequence(@log) {
