@@ -5,7 +5,8 @@ set -eu
 # These print the two lines that --retention may add to the report.
 held() { echo "The log held at most $1 entries at once, of 652,835 in all."; }
 kept() {
-  echo "It kept $1 entries past --retention, up to an age of $2. Dropping on time could lose events."
+  echo "It kept $1 entries past --retention, up to an age of $2." \
+    "Dropping on time could lose events."
 }
 
 # Checks that these options give the report in `plain`, and then just the lines on standard input.
