@@ -48,8 +48,9 @@ None.
 - A message takes 20 to 80 ms. One that's repeated is sent twice, and each copy may be lost or late.
   A consumer asks again after each second with no answer, even for a request that's queued.
 - Crashes are spread over the events, and each comes just after one takes effect. The log, the store
-  or a running consumer is down for 1 to 30 seconds, and comes back with what it had saved. A crash
-  of a node that's already down starts its downtime again.
+  or a running consumer is down for 1 to 30 seconds, and comes back with what it had saved. So the
+  store loses its queues, and a consumer the events that it had in hand. A crash of a node that's
+  already down starts its downtime again.
 - Events still reach the log while it's down. Messages to a node that's down vanish, and aren't
   counted as lost.
 - Once everything has caught up, the clock jumps to 30 seconds before the next event. The polls that

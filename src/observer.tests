@@ -1,5 +1,5 @@
-// Works out from NOTES.md, slowly, what the lag is and which entries the log should hold. None of
-// this may call the code that it checks, which is `live_lag`, the sweeper and `Cluster.drop`.
+// Works out from README.md and NOTES.md, slowly, what the lag is and which entries the log should
+// hold. None of this may call what it checks, which is `live_lag`, the sweeper and `Cluster.drop`.
 import ./cluster { Cluster }
 import ./log { Position }
 import ./sale { Arrival }

@@ -59,8 +59,8 @@ test "the parked count falls as workers report, and not only when their lanes cl
   expect stretches.any(rows => not rows.map(snapshot => snapshot.parked_count).is_sorted())
 }
 
-// What follows works the figures out again from NOTES.md, slowly, by watching a second run with the
-// same seed. It mustn't call timeline.stet or delays.stet, which it checks.
+// What follows works the figures out again from README.md and NOTES.md, slowly, by watching a
+// second run with the same seed. It mustn't call timeline.stet or delays.stet, which it checks.
 
 fn plain_snapshot(cluster: Cluster, live: Live, arrivals: [Arrival], now: Duration) -> Snapshot {
   open_lanes = live.lanes.filter(lane => not lane.is_closed)
