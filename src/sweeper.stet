@@ -7,7 +7,6 @@
 //
 // A cut needs no call. It only changes whom an entry is kept for, which `follow_clock` finds out
 // before any worker has had a message.
-import hint
 import ./cluster { Cluster }
 import ./log { LaneNumber, Position }
 import ./log_usage { LogUsage }
@@ -41,7 +40,6 @@ pub fn Sweeper.follow_clock(edit self, edit cluster: Cluster, arrivals: [Arrival
     }
   }
 
-  hint.no_inline()  // Or it would slow the runs that have no retention.
   while arrivals.get(@usage.entry_count) is some(arrival) and arrival.at <= now {
     @drop_old_entries(edit cluster, arrivals, arrival.at)
     @usage.note_arrival()
@@ -77,7 +75,13 @@ fn Sweeper.is_next_old(self, arrivals: [Arrival], time: Duration) -> Bool {
   @next < arrivals.size and time - arrivals[@next].at >= @retention
 }
 
-fn Sweeper.drop_old_entries(edit self, edit cluster: Cluster, arrivals: [Arrival], time: Duration) {
+// It's inline because runs are slower otherwise, even those with no retention.
+inline fn Sweeper.drop_old_entries(
+  edit self,
+  edit cluster: Cluster,
+  arrivals: [Arrival],
+  time: Duration,
+) {
   while @is_next_old(arrivals, time) {
     match cluster.drop(@next) {
       :dropped => @usage.note_drop()
